@@ -1,0 +1,144 @@
+// A knockout bracket: who has advanced, and who is still in. A team is identified by its name.
+import ./score { Score, Side, has_majority }
+
+// A bracket, or the part of one that sends a single team on to the next round.
+pub type Bracket = team(Text) | bye(Bracket) | series(Series)
+
+pub type Series {
+  pub readonly title: Text,
+  pub readonly top: Bracket,
+  pub readonly bottom: Bracket,
+  pub readonly score: Score,
+}
+  // No team is on both sides.
+  claim every team: Text { not (is_entered(@top, team) and is_entered(@bottom, team)) }
+  // No game is played until both teams are known.
+  claim @score.top + @score.bottom == 0 or (is_settled(@top) and is_settled(@bottom))
+
+pub spec fn is_entered(bracket: Bracket, team: Str) -> Bool {
+  match bracket {
+    :team(name) => name == team
+    :bye(inner) => is_entered(inner, team)
+    :series(series) => is_entered(series.top, team) or is_entered(series.bottom, team)
+  }
+}
+
+// Some series that the team is in has been won by the other side.
+pub spec fn is_eliminated(bracket: Bracket, team: Str) -> Bool {
+  match bracket {
+    :team(_) => false
+    :bye(inner) => is_eliminated(inner, team)
+    :series(series) => is_eliminated(series.top, team)
+      or is_eliminated(series.bottom, team)
+      or (is_entered(series.top, team) and has_majority(series.score, :bottom))
+      or (is_entered(series.bottom, team) and has_majority(series.score, :top))
+  }
+}
+
+pub spec fn survives(bracket: Bracket, team: Str) -> Bool {
+  is_entered(bracket, team) and not is_eliminated(bracket, team)
+}
+
+// The team has won a majority of the scheduled games in every series on its way.
+pub spec fn has_advanced(bracket: Bracket, team: Str) -> Bool {
+  match bracket {
+    :team(name) => name == team
+    :bye(inner) => has_advanced(inner, team)
+    :series(series) => (has_advanced(series.top, team) and has_majority(series.score, :top))
+      or (has_advanced(series.bottom, team) and has_majority(series.score, :bottom))
+  }
+}
+
+// Every series has been decided.
+pub spec fn is_settled(bracket: Bracket) -> Bool {
+  match bracket {
+    :team(_) => true
+    :bye(inner) => is_settled(inner)
+    :series(series) => is_settled(series.top)
+      and is_settled(series.bottom)
+      and (has_majority(series.score, :top) or has_majority(series.score, :bottom))
+  }
+}
+
+pub data PlayedTooEarly {}
+
+pub fn Series.new(
+  take title: Text,
+  take top: Bracket,
+  take bottom: Bracket,
+  score: Score,
+) -> Series {
+  require not shares_a_team(top, bottom)
+  claim fails
+    == (score.top + score.bottom > 0 and not (is_settled(old top) and is_settled(old bottom)))
+
+  if score.games_played() > 0 and (top.winner() is none or bottom.winner() is none) {
+    fail PlayedTooEarly {}
+  }
+
+  Series { title, top, bottom, score }
+}
+
+fn shares_a_team(top: Bracket, bottom: Bracket) -> Bool {
+  claim if not result {
+    every team: Text { not (is_entered(top, team) and is_entered(bottom, team)) }
+  }
+
+  top_teams = Set.of(top.teams())
+  bottom.teams().any(team => top_teams.has(team))
+}
+
+pub fn Series.side(self, side: Side) -> read Bracket {
+  if side is :top { @top } else { @bottom }
+}
+
+// Returns every team, from the top of the bracket to the bottom.
+pub fn Bracket.teams(self) -> List<Text> {
+  claim every team: Text { result.has(team) == is_entered(self, team) }
+
+  match self {
+    :team(name) => [name]
+    :bye(inner) => inner.teams()
+    :series(series) => series.top.teams() + series.bottom.teams()
+  }
+}
+
+// Returns the team that has come through, if one has.
+pub fn Bracket.winner(self) -> Str? {
+  claim (result is not none) == is_settled(self)
+  claim if result is some(team) { has_advanced(self, team) }
+
+  match self {
+    :team(name) => name
+    :bye(inner) => inner.winner()
+    :series(series) => match try series.score.winner() {
+      :top => series.top.winner()
+      :bottom => series.bottom.winner()
+    }
+  }
+}
+
+// Returns the teams that could still come through, from top to bottom.
+pub fn Bracket.survivors(self) -> List<Text> {
+  claim every team: Text { result.has(team) == survives(self, team) }
+
+  match self {
+    :team(name) => [name]
+    :bye(inner) => inner.survivors()
+    :series(series) => match series.score.winner() {
+      some(:top) => series.top.survivors()
+      some(:bottom) => series.bottom.survivors()
+      none => series.top.survivors() + series.bottom.survivors()
+    }
+  }
+}
+
+proof fn only_entrants_are_eliminated(bracket: Bracket, team: Str) {
+  about is_eliminated
+  claim if is_eliminated(bracket, team) { is_entered(bracket, team) }
+}
+
+// A team that has advanced is the only survivor of the series behind it.
+pub proof fn only_the_winner_survives(bracket: Bracket, winner: Str, team: Str) {
+  claim if has_advanced(bracket, winner) { survives(bracket, team) == (team == winner) }
+}
