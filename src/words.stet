@@ -1,0 +1,73 @@
+// The smallest pieces of the notation: punctuation, comments, and the phrases between them.
+import scan { Scanner }
+import unicode
+
+// Something wrong with the file, at a byte offset.
+pub data Mistake { at: Size, message: Text }
+
+// A name, a length, a score or the word "bye". In quotes, it's always a name.
+pub data Phrase { text: Text, is_quoted: Bool, start: Size, end: Size }
+
+const ends_phrase = ascii_set("[](),=#\"\r\n")
+const ends_quote = ascii_set("\"\r\n")
+
+// Two spellings are the same name if they have the same key. It ignores case and spacing.
+pub fn key(name: Str) -> Text { unicode.name_key(single_spaced(name)) }
+
+fn single_spaced(text: Str) -> Text { unicode.words(text).join(" ") }
+
+// Skips white space and comments, and returns whether that passed the end of a line.
+pub fn skip_blanks(edit input: Scanner) -> ignorable Bool {
+  start = input.offset()
+  loop {
+    _ = input.eat_chars_while(c => c.is_space())
+    if not input.eat("#") { return input.text_since(start).has('\n') }
+    _ = input.eat_until('\n')
+  }
+}
+
+// Consumes `mark` if it's the next thing after any blanks.
+pub fn eat_mark(edit input: Scanner, mark: Str) -> Bool {
+  skip_blanks(edit input)
+  input.eat(mark)
+}
+
+// Returns the next phrase, or none if punctuation or the end of the file comes first.
+pub fn read_phrase(edit input: Scanner) -> Phrase? {
+  skip_blanks(edit input)
+  start = input.offset()
+  is_quoted = input.eat("\"")
+  written = input.eat_until_one_of(if is_quoted { ends_quote } else { ends_phrase })
+  if is_quoted and not input.eat("\"") {
+    fail Mistake { at: start, message: "this quote isn't closed on its line" }
+  }
+
+  text = single_spaced(written)
+  if text.is_empty() {
+    if is_quoted { fail Mistake { at: start, message: "a name can't be empty" } }
+    return none
+  }
+
+  if text.char_list().any(c => c.is_unsafe_to_print()) {
+    fail Mistake { at: start, message: "a name can't have a control character in it" }
+  }
+
+  end = if is_quoted { input.offset() } else { start + unicode.trim(written).size }
+  Phrase { text, is_quoted, start, end }
+}
+
+pub fn Phrase.is_bye(self) -> Bool { not @is_quoted and @text.equals_no_case_ascii("bye") }
+
+// Returns the two numbers of a series score, such as 3-1. Word processors write it with an en dash.
+pub fn Phrase.score(self) -> (Int, Int)? {
+  if @is_quoted { return none }
+  hyphenated = @text.replace("–", "-")
+  (top, bottom) = hyphenated.cut('-')
+  (try top.parse_digits(10), try (try bottom).parse_digits(10))
+}
+
+// Returns the number in "best of 7".
+pub fn Phrase.length(self) -> Int? {
+  if @is_quoted { return none }
+  (try @text.lower_ascii().strip_prefix("best of ")).parse_digits(10)
+}
