@@ -1,0 +1,202 @@
+// Parses a playoff file into a tree of pairings. The results are kept as they were written.
+//
+//     file    = series+
+//     series  = (name "=")? "[" entry "," entry "]" (length results?)?
+//     entry   = series | name | "bye"
+//     results = "(" a series score or a game's winner, then more winners ")"
+import scan { Scanner }
+import ./score { Length }
+import ./words { Mistake, Phrase, eat_mark, read_phrase, skip_blanks }
+
+// Everything that walks a bracket recurses once for each round, so the stack needs a limit.
+pub const max_rounds = 1000
+
+pub type Entry = team(Text) | bye(Entry) | series(Pairing)
+
+pub data Pairing {
+  name: Text?,
+  top: Entry,
+  bottom: Entry,
+  rounds: Int,  // This counts the pairing itself, and the longest chain that leads to it.
+  length: Length,
+  results: List<Phrase>,
+}
+
+pub fn Entry.rounds(self) -> Int {
+  match self {
+    :team(_) => 0
+    :bye(inner) => inner.rounds() + 1
+    :series(pairing) => pairing.rounds
+  }
+}
+
+// A series that stands by itself in the file, until a later one names it.
+data Waiting { entry: Entry, name: Phrase }
+
+type Parser {
+  input: Scanner,
+  // Teams and series share their names. This has each one's key, and where it was first written.
+  names: Map<Text, Size> = Map(),
+  waiting: Map<Text, Waiting> = Map(),
+}
+
+// Returns the final, which is the last series in the file.
+pub fn parse(text: Str) -> Entry {
+  var parser = Parser { input: scan.new(text) }
+  _ = parser.input.eat("\u{feff}")
+  parser.file()
+}
+
+fn Parser.file(edit self) -> Entry {
+  loop {
+    skip_blanks(edit @input)
+    start = @input.offset()
+    name = read_phrase(edit @input)
+    if name is some(written) { @name_series(written) }
+    entry = @series(name, 1)
+
+    skip_blanks(edit @input)
+    if @input.is_at_end() {
+      if @waiting.values().min_by(each_one => each_one.name.start) is some(unused) {
+        fail Mistake {
+          at: unused.name.start,
+          message: "no later series has {unused.name.text} in its pair, so it leads nowhere",
+        }
+      }
+
+      return entry
+    }
+
+    if @input.peek() is some(']' | '(' | ')' | ',' | '=') {
+      fail @expected("another series, or the end of the file")
+    }
+
+    written = name else fail Mistake {
+      at: start,
+      message: "this series isn't the last, so it needs a name, as in East = [Celtics, Heat]",
+    }
+
+    @waiting[words.key(written.text)] = Waiting { entry, name: written }
+  }
+}
+
+// Reads from the opening bracket on. `depth` is the number of brackets that will then be open.
+fn Parser.series(edit self, name: Phrase?, depth: Int) -> Entry {
+  if not eat_mark(edit @input, "[") {
+    fail @expected("a series, such as [Celtics, Heat] best of 7")
+  }
+
+  start = @input.offset() - 1
+  check_rounds(depth, start)
+
+  top = @entry(depth)
+  if not eat_mark(edit @input, ",") { fail @expected("a comma between the two sides") }
+  bottom = @entry(depth)
+  if not eat_mark(edit @input, "]") { fail @expected("] after the two sides") }
+
+  rounds = max(top?.rounds() else 0, bottom?.rounds() else 0) + 1
+  check_rounds(rounds, start)
+  match take (top, bottom) {
+    (none, none) => fail Mistake { at: start, message: "a series can't have two byes" }
+    (some(entry), none) | (none, some(entry)) => {
+      @refuse_games()
+      :bye(entry)
+    }
+    (some(upper), some(lower)) => {
+      length = @length()
+      results = @results()
+      :series(Pairing { name: name?.text, top: upper, bottom: lower, rounds, length, results })
+    }
+  }
+}
+
+fn check_rounds(rounds: Int, at: Size) {
+  if rounds > max_rounds {
+    fail Mistake { at, message: "a bracket can't have more than {max_rounds.with_commas()} rounds" }
+  }
+}
+
+// Reads one side of a pair, and returns none if it's a bye.
+fn Parser.entry(edit self, depth: Int) -> Entry? {
+  name = read_phrase(edit @input) else {
+    if @input.peek() != '[' { fail @expected("a team, a series or a bye") }
+    return @series(none, depth + 1)
+  }
+
+  skip_blanks(edit @input)
+  if @input.peek() == '=' {
+    @name_series(name)
+    return @series(name, depth + 1)
+  }
+
+  if name.is_bye() { return none }
+  if @waiting.swap_remove(words.key(name.text)) is some(earlier) { return take earlier.entry }
+  @add_name(name)
+  :team(name.text)
+}
+
+// Takes the name for a series, and consumes the = after it.
+fn Parser.name_series(edit self, name: Phrase) {
+  if not eat_mark(edit @input, "=") {
+    fail Mistake { at: name.start, message: "expected a series, or = after the name {name.text}" }
+  }
+
+  @add_name(name)
+}
+
+fn Parser.add_name(edit self, name: Phrase) {
+  if name.is_bye() or name.score() is not none {
+    fail Mistake { at: name.start, message: "{name.text} can only be a name if it's in quotes" }
+  }
+
+  key = words.key(name.text)
+  if @names.get(key) is some(first) {
+    line = scan.position(@input.text, first).line
+    fail Mistake {
+      at: name.start,
+      message: "{name.text} already has a place in the bracket, on line {line}",
+    }
+  }
+
+  @names[key] = name.start
+}
+
+fn Parser.length(edit self) -> Length {
+  missing = Mistake { at: @input.offset(), message: "expected a length, such as best of 7" }
+  phrase = read_phrase(edit @input) else fail missing
+  games = phrase.length() else fail missing
+  Length.of(games) else fail Mistake {
+    at: phrase.start,
+    message: "a series needs an odd number of games, so that it can't end level",
+  }
+}
+
+// Results are separated by commas or by line breaks.
+fn Parser.results(edit self) -> List<Phrase> {
+  var results = List<Phrase>()
+  if not eat_mark(edit @input, "(") { return results }
+  while not eat_mark(edit @input, ")") {
+    results.push(read_phrase(edit @input) else fail @expected("a game's winner, or )"))
+    is_on_new_line = skip_blanks(edit @input)
+    if not (@input.eat(",") or is_on_new_line or @input.peek() == ')') {
+      fail @expected("a comma, or ) after the results")
+    }
+  }
+
+  results
+}
+
+// Looks ahead for a length or results after a bye.
+fn Parser.refuse_games(self) {
+  var ahead = @input
+  skip_blanks(edit ahead)
+  at = ahead.offset()
+  if ahead.eat("(") or read_phrase(edit ahead)?.length() is not none {
+    fail Mistake { at, message: "a bye has no games, so it takes no length or results" }
+  }
+}
+
+fn Parser.expected(self, what: Str) -> Mistake {
+  ending = if @input.is_at_end() { ", but the file ends here" } else { "" }
+  Mistake { at: @input.offset(), message: "expected {what}{ending}" }
+}

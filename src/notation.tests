@@ -1,0 +1,76 @@
+fn Entry.outline(self) -> Text {
+  match self {
+    :team(name) => name
+    :bye(inner) => "bye<{inner.outline()}>"
+    :series(pairing) => {
+      results = pairing.results.map(result => result.text).join(";")
+      sides = "{pairing.top.outline()}|{pairing.bottom.outline()}"
+      "{pairing.name else ""}<{sides}>{pairing.length}:{results}"
+    }
+  }
+}
+
+// Returns the mistake as "column: message".
+fn mistake_in(text: Str) -> Text {
+  _ = parse(text) catch e { return "{scan.position(text, e.at).column}: {e.message}" }
+  "no mistake"
+}
+
+test "series nest, or are named by later ones" {
+  expected = "Final<bye<A>|Semi<B|C>3:1-0;C>5:"
+  expect parse("Final = [[A, bye], Semi = [B, C] best of 3 (1-0, C)] best of 5").outline()
+    == expected
+  expect parse("Semi = [B, C] best of 3 (1-0, C)\nFree = [bye, A]\nFinal = [Free, semi] best of 5")
+      .outline()
+    == expected
+}
+
+test "comments and line breaks can go between any two parts" {
+  text = "\u{feff}#\r\nF #\n= #\n[ #\nA #\n, #\nB #\n] #\nbest of 7 #\n( #\nA #\r\nB, #\nA,\n) #"
+  expect parse(text).outline() == "F<A|B>7:A;B;A"
+}
+
+test "mistakes in the punctuation" {
+  expect mistake_in("# nothing")
+    == "10: expected a series, such as [Celtics, Heat] best of 7, but the file ends here"
+  expect mistake_in("[A vs B] best of 1") == "8: expected a comma between the two sides"
+  expect mistake_in("[A, B, C] best of 1") == "6: expected ] after the two sides"
+  expect mistake_in("[A, ] best of 1") == "5: expected a team, a series or a bye"
+  expect mistake_in("[A, B] best of 1]") == "17: expected another series, or the end of the file"
+  expect mistake_in("East [A, B] best of 1") == "1: expected a series, or = after the name East"
+  expect mistake_in("[A, B] best of 3 (A,, B)") == "21: expected a game's winner, or )"
+  expect mistake_in("[A, B] best of 3 (A")
+    == "20: expected a comma, or ) after the results, but the file ends here"
+}
+
+test "mistakes in lengths and byes" {
+  expect mistake_in(each("[A, B]", "[A, B] (A)", "[A, B] best of 99999999999999999999"))
+    == "7: expected a length, such as best of 7"
+  expect mistake_in(each("[A, B] best of 0", "[A, B] best of 2"))
+    == "8: a series needs an odd number of games, so that it can't end level"
+  expect mistake_in("[bye, bye]") == "1: a series can't have two byes"
+  expect mistake_in(each("[A, bye] best of 3", "[A, bye] (A)"))
+    == "10: a bye has no games, so it takes no length or results"
+}
+
+test "each team and series has one place, and leads to the final" {
+  expect mistake_in("[Heat, HEAT] best of 1")
+    == "8: HEAT already has a place in the bracket, on line 1"
+  expect mistake_in("S = [A, B] best of 1\n[S, S] best of 1")
+    == "5: S already has a place in the bracket, on line 1"
+  expect mistake_in("S = [S, B] best of 1") == "6: S already has a place in the bracket, on line 1"
+  expect mistake_in("East = [A, B] best of 1\n[Eats, C] best of 1")
+    == "1: no later series has East in its pair, so it leads nowhere"
+  expect mistake_in("[A, B] best of 1\n[C, D] best of 1")
+    == "1: this series isn't the last, so it needs a name, as in East = [Celtics, Heat]"
+  expect mistake_in("[A, 3-1] best of 7") == "5: 3-1 can only be a name if it's in quotes"
+}
+
+test "too many rounds are refused, whether they're nested or named" {
+  expect mistake_in("[".repeat(100_000)) == "1001: a bracket can't have more than 1,000 rounds"
+
+  var chain = ""
+  for round in 1..=1000 { chain.add("R{round} = [R{round - 1}, bye]\n") }
+  expect parse(chain).rounds() == 1000
+  expect mistake_in(chain + "[R1000, bye]") == "1: a bracket can't have more than 1,000 rounds"
+}
