@@ -42,6 +42,9 @@ pub fn Score.games_played(self) -> Int { @top + @bottom }
 
 pub fn Score.wins_needed(self) -> Int { @length / 2 + 1 }
 
+// Returns the score as it's spoken, with the larger number first.
+pub fn Score.tally(self) -> Text { "{max(@top, @bottom)}-{min(@top, @bottom)}" }
+
 pub fn Score.winner(self) -> Side? {
   claim (result == :top) == (2 * @top > @length)
   claim (result == :bottom) == (2 * @bottom > @length)
