@@ -4,7 +4,7 @@ import io
 import scan
 import system
 import ./bracket { Bracket }
-import ./report
+import ./report { Refusal }
 import ./results
 import ./words { Mistake }
 
@@ -13,6 +13,8 @@ data Options { command: Command }
 
 type Command =
   | check(file: cli.File)  // check the notation and the results
+  | opponents(file: cli.File, team: Text?)  // list who a team, or each team, could still play
+  | meet(file: cli.File, team: Text, other: Text)  // name the series where two teams could meet
 
 Options is cli.Cli { command as "COMMAND" }
 
@@ -32,6 +34,8 @@ fn load(file: cli.File) -> Bracket {
 fn run(command: Command) -> Text {
   match command {
     :check(file) => report.summary(load(file))
+    :opponents(file, team) => report.opponents(load(file), team)
+    :meet(file, team, other) => report.meeting(load(file), team, other)
   }
 }
 
@@ -40,6 +44,7 @@ fn main() -> u8 {
   output = run(options.command) catch e {
     return match e {
       InvalidFile(invalid) => io.report(1, "{system.unquoted_line(invalid.message)}")
+      Refusal(refusal) => io.report(1, "bracket: {system.unquoted_line(refusal.message)}")
       io.Error(reason) => io.report(2, "bracket: {reason}")
     }
   }

@@ -38,3 +38,32 @@ test "a file that can't be read, or a wrong command line, exits with 2" with sce
     expect run_command("check").exit_code == 2
   })
 }
+
+test "opponents lists a team's road, or says how it ended" with scenarios {
+  with_example(() => {
+    expect run_command("opponents p celtics").stdout
+      == "Celtics\n  East: Knicks\n  Finals: Thunder, Nuggets or Trail Blazers\n"
+    expect run_command("opponents p Heat").stdout
+      == "Heat are out: they lost 3-1 to Knicks (Round 1).\n"
+    expect run_command("opponents p Lakers")
+      == CommandResult { exit_code: 1, stderr: "bracket: there's no team called Lakers\n" }
+
+    write_file("p", "[A, [B, C] best of 1 (C)] best of 1")
+    expect run_command("opponents p").stdout == "A\n  Final: C\n\nC\n  Final: A\n"
+    write_file("p", "[A, B] best of 1 (B)")
+    expect run_command("opponents p").stdout == "B are the champions.\n"
+  })
+}
+
+test "meet names the one series where two teams could play" with scenarios {
+  with_example(() => {
+    expect run_command("meet p 'trail blazers' Thunder").stdout
+      == "Trail Blazers and Thunder could meet in one series: West, best of 7.\n"
+    expect run_command("meet p Knicks Celtics").stdout
+      == "Knicks and Celtics meet now: East, best of 7. Celtics lead 3-1.\n"
+    expect run_command("meet p Celtics Heat").stdout
+      == "Celtics and Heat can't meet. Heat are out: they lost 3-1 to Knicks (Round 1).\n"
+    expect run_command("meet p Heat heat")
+      == CommandResult { exit_code: 1, stderr: "bracket: Heat can't play themselves\n" }
+  })
+}

@@ -1,15 +1,92 @@
 // Answers the researchers' questions in words.
-import ./bracket { Bracket }
+import ./bracket { Bracket, Series }
+import ./meetings
+import ./score { Score }
+import ./words
+
+// Why a question can't be answered, or a result can't be recorded.
+pub data Refusal { message: Text }
+
+// Returns the team's name as the file spells it.
+pub fn team_named(playoffs: Bracket, typed: Str) -> Text {
+  key = words.key(typed)
+  teams = playoffs.teams()
+  teams.first_where(team => words.key(team) == key)
+    else fail Refusal { message: "there's no team called {typed}" }
+}
+
+pub fn two_teams_named(playoffs: Bracket, first: Str, second: Str) -> (Text, Text) {
+  a = team_named(playoffs, first)
+  b = team_named(playoffs, second)
+  if a == b { fail Refusal { message: "{a} can't play themselves" } }
+  (a, b)
+}
 
 pub fn summary(playoffs: Bracket) -> Text {
   // Each series that's decided puts one team out.
   teams = playoffs.teams().size
   survivors = playoffs.survivors().size
-  standing = if playoffs.winner() is some(champion) {
+  outcome = if playoffs.winner() is some(champion) {
     "Champions: {champion}."
   } else {
     "{survivors} of {teams} teams are still in."
   }
 
-  "The results are valid. {teams - survivors} of {teams - 1} series decided. {standing}\n"
+  "The results are valid. {teams - survivors} of {teams - 1} series decided. {outcome}\n"
+}
+
+// Lists the possible opponents of one team, or else of every survivor.
+pub fn opponents(playoffs: Bracket, typed: Str?) -> Text {
+  teams = if typed is some(name) { [team_named(playoffs, name)] } else { playoffs.survivors() }
+  teams.map(team => road_ahead(playoffs, team)).join("\n")
+}
+
+fn road_ahead(playoffs: Bracket, team: Str) -> Text {
+  road = meetings.road(playoffs, team) else return "{how_it_ended(playoffs, [team])}.\n"
+  if road.is_empty() { return "{team} are the champions.\n" }
+
+  var text = "{team}\n"
+  for ahead in road {
+    text.add("  {ahead.series.title}: {either_of(ahead.opponents)}\n")
+  }
+
+  text
+}
+
+pub fn meeting(playoffs: Bracket, first: Str, second: Str) -> Text {
+  (a, b) = two_teams_named(playoffs, first, second)
+  series = meetings.meeting_place(playoffs, a, b)
+    else return "{a} and {b} can't meet. {how_it_ended(playoffs, [a, b])}.\n"
+
+  if series.top.winner() is some(top) and series.bottom.winner() is some(bottom) {
+    "{a} and {b} meet now: {heading(series)}. {standing(series.score, top, bottom)}.\n"
+  } else {
+    "{a} and {b} could meet in one series: {heading(series)}.\n"
+  }
+}
+
+// Says how each of these teams went out, if it did.
+pub fn how_it_ended(playoffs: Bracket, teams: [Str]) -> Text {
+  teams
+    .filter_map(team => {
+      lost = try meetings.defeat(playoffs, team)
+      series = lost.series
+      winner = series.side(lost.side.other()).winner() else panic("a defeat is in a decided series")
+      "{team} are out: they lost {series.score.tally()} to {winner} ({series.title})"
+    })
+    .join(". ")
+}
+
+pub fn heading(series: Series) -> Text { "{series.title}, best of {series.score.length}" }
+
+fn standing(score: Score, top: Str, bottom: Str) -> Text {
+  if score.games_played() == 0 { return "No games have been played" }
+  if score.top == score.bottom { return "The series is tied {score.tally()}" }
+  "{if score.top > score.bottom { top } else { bottom }} lead {score.tally()}"
+}
+
+// Returns "A", "A or B", or "A, B or C".
+fn either_of(teams: [Text]) -> Text {
+  last = teams.last() else panic("each side of a series has a survivor")
+  if teams.size == 1 { last } else { "{teams[..teams.size - 1].join(", ")} or {last}" }
 }
