@@ -15,6 +15,11 @@ type Command =
   | check(file: cli.File)  // check the notation and the results
   | opponents(file: cli.File, team: Text?)  // list who a team, or each team, could still play
   | meet(file: cli.File, team: Text, other: Text)  // name the series where two teams could meet
+  | tonight(file: cli.File, Tonight)  // say what the next game of each series decides
+
+data Tonight {
+  elimination: Bool,  // list only the elimination games
+}
 
 Options is cli.Cli { command as "COMMAND" }
 
@@ -36,6 +41,7 @@ fn run(command: Command) -> Text {
     :check(file) => report.summary(load(file))
     :opponents(file, team) => report.opponents(load(file), team)
     :meet(file, team, other) => report.meeting(load(file), team, other)
+    :tonight(file, options) => report.tonights_games(load(file), options.elimination)
   }
 }
 

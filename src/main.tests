@@ -67,3 +67,45 @@ test "meet names the one series where two teams could play" with scenarios {
       == CommandResult { exit_code: 1, stderr: "bracket: Heat can't play themselves\n" }
   })
 }
+
+test "tonight says what each next game decides" with scenarios {
+  with_example(() => {
+    expect run_command("tonight p").stdout == """
+      East, best of 7: Celtics v Knicks, game 5. Celtics lead 3-1.
+        Elimination game for Knicks.
+        If Celtics win: Celtics take the series 4-1, and Knicks are out.
+          Celtics go on to play Thunder, Nuggets or Trail Blazers (Finals).
+        If Knicks win: Celtics lead 3-2.
+
+      Round 1, best of 5: Nuggets v Trail Blazers, game 5. The series is tied 2-2.
+        Elimination game for Nuggets and Trail Blazers.
+        If Nuggets win: Nuggets take the series 3-2, and Trail Blazers are out.
+          Nuggets go on to play Thunder (West).
+        If Trail Blazers win: Trail Blazers take the series 3-2, and Nuggets are out.
+          Trail Blazers go on to play Thunder (West).
+
+      """
+  })
+}
+
+test "tonight can list just the elimination games, up to the title" with scenarios {
+  with_example(() => {
+    write_file("p", "[A, B] best of 3")
+    expect run_command("tonight p").stdout
+      == "Final, best of 3: A v B, game 1.\n  If A win: A lead 1-0.\n  If B win: B lead 1-0.\n"
+    expect run_command("tonight p --elimination").stdout == "There are no elimination games.\n"
+
+    write_file("p", "[A, B] best of 3 (B)")
+    expect run_command("tonight p --elimination").stdout == """
+      Final, best of 3: A v B, game 2. B lead 1-0.
+        Elimination game for A.
+        If A win: The series is tied 1-1.
+        If B win: B take the series 2-0, and A are out.
+          B are the champions.
+
+      """
+
+    write_file("p", "[A, B] best of 3 (B, B)")
+    expect run_command("tonight p").stdout == "No games are left. B are the champions.\n"
+  })
+}

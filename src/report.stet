@@ -1,7 +1,8 @@
 // Answers the researchers' questions in words.
 import ./bracket { Bracket, Series }
 import ./meetings
-import ./score { Score }
+import ./score { Score, Side }
+import ./tonight { Game }
 import ./words
 
 // Why a question can't be answered, or a result can't be recorded.
@@ -26,13 +27,13 @@ pub fn summary(playoffs: Bracket) -> Text {
   // Each series that's decided puts one team out.
   teams = playoffs.teams().size
   survivors = playoffs.survivors().size
-  outcome = if playoffs.winner() is some(champion) {
+  state = if playoffs.winner() is some(champion) {
     "Champions: {champion}."
   } else {
     "{survivors} of {teams} teams are still in."
   }
 
-  "The results are valid. {teams - survivors} of {teams - 1} series decided. {outcome}\n"
+  "The results are valid. {teams - survivors} of {teams - 1} series decided. {state}\n"
 }
 
 // Lists the possible opponents of one team, or else of every survivor.
@@ -63,6 +64,46 @@ pub fn meeting(playoffs: Bracket, first: Str, second: Str) -> Text {
   } else {
     "{a} and {b} could meet in one series: {heading(series)}.\n"
   }
+}
+
+pub fn tonights_games(playoffs: Bracket, only_elimination: Bool) -> Text {
+  if playoffs.winner() is some(champion) {
+    return "No games are left. {champion} are the champions.\n"
+  }
+
+  games = tonight.games(playoffs).filter(game => game.is_elimination() or not only_elimination)
+  if games.is_empty() { return "There are no elimination games.\n" }
+  games.map(game => preview(game)).join("\n")
+}
+
+fn preview(game: Game) -> Text {
+  score = game.series.score
+  var text = "{heading(game.series)}: {game.top} v {game.bottom}, game {score.games_played() + 1}."
+  if score.games_played() > 0 { text.add(" {standing(score, game.top, game.bottom)}.") }
+  text.add("\n")
+
+  at_risk = Side.all.filter(side => score.faces_elimination(side)).map(side => game.team(side))
+  if not at_risk.is_empty() {
+    text.add("  Elimination game for {at_risk.join(" and ")}.\n")
+  }
+
+  for side in Side.all {
+    text.add("  If {game.team(side)} win: {outcome(game, side).join("\n    ")}\n")
+  }
+
+  text
+}
+
+// Says what it means that `side` wins the game, in a sentence or two.
+pub fn outcome(game: Game, side: Side) -> List<Text> {
+  score = game.series.score.after_win(side) catch _ { panic("a game's series isn't over") }
+  if score.winner() is none { return ["{standing(score, game.top, game.bottom)}."] }
+
+  winner = game.team(side)
+  decided = "{winner} take the series {score.tally()}, and {game.team(side.other())} are out."
+  next = game.next else return [decided, "{winner} are the champions."]
+  rivals = next.series.side(next.against).survivors()
+  [decided, "{winner} go on to play {either_of(rivals)} ({next.series.title})."]
 }
 
 // Says how each of these teams went out, if it did.
