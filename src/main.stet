@@ -4,6 +4,7 @@ import io
 import scan
 import system
 import ./bracket { Bracket }
+import ./drawing
 import ./report { Refusal }
 import ./results
 import ./words { Mistake }
@@ -13,6 +14,7 @@ data Options { command: Command }
 
 type Command =
   | check(file: cli.File)  // check the notation and the results
+  | draw(file: cli.File)  // draw the bracket
   | opponents(file: cli.File, team: Text?)  // list who a team, or each team, could still play
   | meet(file: cli.File, team: Text, other: Text)  // name the series where two teams could meet
   | tonight(file: cli.File, Tonight)  // say what the next game of each series decides
@@ -39,6 +41,7 @@ fn load(file: cli.File) -> Bracket {
 fn run(command: Command) -> Text {
   match command {
     :check(file) => report.summary(load(file))
+    :draw(file) => drawing.draw(load(file))
     :opponents(file, team) => report.opponents(load(file), team)
     :meet(file, team, other) => report.meeting(load(file), team, other)
     :tonight(file, options) => report.tonights_games(load(file), options.elimination)

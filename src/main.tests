@@ -109,3 +109,22 @@ test "tonight can list just the elimination games, up to the title" with scenari
     expect run_command("tonight p").stdout == "No games are left. B are the champions.\n"
   })
 }
+
+test "draw shows the example's bracket" with scenarios {
+  with_example(() => {
+    expect run_command("draw p").stdout == """
+      Celtics ────── bye ── Celtics ─ 3 ┐
+                        East, best of 7 ├─ ? ─┐
+      Knicks ───────── 3 ┐              │     │
+      Round 1, best of 5 ├─ Knicks ── 1 ┘     │
+      Heat ─────────── 1 ┘                    │
+                            Finals, best of 7 ├─ ?
+      Thunder ────── bye ── Thunder ────┐     │
+                        West, best of 7 ├─ ? ─┘
+      Nuggets ──────── 2 ┐              │
+      Round 1, best of 5 ├─ ? ──────────┘
+      Trail Blazers ── 2 ┘
+
+      """
+  })
+}
