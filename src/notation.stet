@@ -5,6 +5,7 @@
 //     entry   = series | name | "bye"
 //     results = "(" a series score or a game's winner, then more winners ")"
 import scan { Scanner }
+import unicode
 import ./score { Length }
 import ./words { Mistake, Phrase, eat_mark, read_phrase, skip_blanks }
 
@@ -20,7 +21,11 @@ pub data Pairing {
   rounds: Int,  // This counts the pairing itself, and the longest chain that leads to it.
   length: Length,
   results: List<Phrase>,
+  next_result: Slot,
 }
+
+// Where in the file another result belongs, and the punctuation that goes around it.
+pub data Slot { at: Size, before: Text = "", after: Text = "" }
 
 pub fn Entry.rounds(self) -> Int {
   match self {
@@ -103,9 +108,17 @@ fn Parser.series(edit self, name: Phrase?, depth: Int) -> Entry {
       :bye(entry)
     }
     (some(upper), some(lower)) => {
-      length = @length()
-      results = @results()
-      :series(Pairing { name: name?.text, top: upper, bottom: lower, rounds, length, results })
+      (length, length_end) = @length()
+      (results, next_result) = @results(length_end)
+      :series(Pairing {
+        name: name?.text,
+        top: upper,
+        bottom: lower,
+        rounds,
+        length,
+        results,
+        next_result,
+      })
     }
   }
 }
@@ -145,7 +158,7 @@ fn Parser.name_series(edit self, name: Phrase) {
 }
 
 fn Parser.add_name(edit self, name: Phrase) {
-  if name.is_bye() or name.score() is not none {
+  if name.is_reserved() {
     fail Mistake { at: name.start, message: "{name.text} can only be a name if it's in quotes" }
   }
 
@@ -161,29 +174,58 @@ fn Parser.add_name(edit self, name: Phrase) {
   @names[key] = name.start
 }
 
-fn Parser.length(edit self) -> Length {
+// Returns the length, and the offset at which it ends.
+fn Parser.length(edit self) -> (Length, Size) {
   missing = Mistake { at: @input.offset(), message: "expected a length, such as best of 7" }
   phrase = read_phrase(edit @input) else fail missing
   games = phrase.length() else fail missing
-  Length.of(games) else fail Mistake {
+  length = Length.of(games) else fail Mistake {
     at: phrase.start,
     message: "a series needs an odd number of games, so that it can't end level",
   }
+
+  (length, phrase.end)
 }
 
 // Results are separated by commas or by line breaks.
-fn Parser.results(edit self) -> List<Phrase> {
-  var results = List<Phrase>()
-  if not eat_mark(edit @input, "(") { return results }
+fn Parser.results(edit self, length_end: Size) -> (List<Phrase>, Slot) {
+  if not eat_mark(edit @input, "(") {
+    return ([], Slot { at: length_end, before: " (", after: ")" })
+  }
+
+  var results = List<Phrase>(), slot = Slot { at: @input.offset() }, ends_with_comma = false
   while not eat_mark(edit @input, ")") {
-    results.push(read_phrase(edit @input) else fail @expected("a game's winner, or )"))
+    written = read_phrase(edit @input) else fail @expected("a game's winner, or )")
+    slot = Slot { at: written.end, before: ", " }
+    results.push(written)
+
     is_on_new_line = skip_blanks(edit @input)
-    if not (@input.eat(",") or is_on_new_line or @input.peek() == ')') {
+    ends_with_comma = @input.eat(",")
+    if not (ends_with_comma or is_on_new_line or @input.peek() == ')') {
       fail @expected("a comma, or ) after the results")
     }
   }
 
-  results
+  own_line = slot_above(@input.text[..@input.offset() - 1], results.last()?.start, ends_with_comma)
+  (results, own_line else slot)
+}
+
+// If a ) begins its line, the next result gets a new line above it. That keeps a comment after the
+// last result with that result. `text` is the file up to the ).
+fn slot_above(text: Str, last_result: Size?, has_commas: Bool) -> Slot? {
+  (above, closing_indent) = unicode.split_suffix_where(text, c => c.is_space() and c != '\n')
+  if not above.ends_with("\n") { return none }
+
+  indent: Text = if last_result is some(at) { indent_at(text, at) } else { "{closing_indent}  " }
+  comma = if has_commas { "," } else { "" }
+  line_end = if above.ends_with("\r\n") { "\r\n" } else { "\n" }
+  Slot { at: above.size, before: indent, after: "{comma}{line_end}" }
+}
+
+// Returns the spaces and tabs that begin the line which `at` is on.
+fn indent_at(text: Str, at: Size) -> Str {
+  line_start = if text[..at].find_last('\n') is some(line_break) { line_break + 1 } else { 0 }
+  unicode.split_prefix_where(text[line_start..], c => c is ' ' | '\t').0
 }
 
 // Looks ahead for a length or results after a bye.

@@ -11,6 +11,8 @@ pub fn Game.team(self, side: Side) -> Str {
   if side is :top { @top } else { @bottom }
 }
 
+pub fn Game.has_team(self, team: Str) -> Bool { team == @top or team == @bottom }
+
 pub spec fn open_series_count(playoffs: Bracket) -> Int {
   match playoffs {
     :team(_) => 0

@@ -56,6 +56,15 @@ pub fn read_phrase(edit input: Scanner) -> Phrase? {
   Phrase { text, is_quoted, start, end }
 }
 
+// Returns a name as it has to be written in the file, which is in quotes only if it needs them.
+pub fn spelled(name: Str) -> Text {
+  bare = Phrase { text: name, is_quoted: false, start: 0, end: name.size }
+  if name.find_in(ends_phrase) is none and not bare.is_reserved() { name } else { "\"{name}\"" }
+}
+
+// Returns whether this would be taken for something other than a name.
+pub fn Phrase.is_reserved(self) -> Bool { @is_bye() or @score() is not none }
+
 pub fn Phrase.is_bye(self) -> Bool { not @is_quoted and @text.equals_no_case_ascii("bye") }
 
 // Returns the two numbers of a series score, such as 3-1. Word processors write it with an en dash.

@@ -1,0 +1,87 @@
+// Adds a result to a file's text. It only ever inserts, so the comments and the layout are kept.
+import ./bracket { Bracket }
+import ./meetings
+import ./notation { Entry, Slot }
+import ./report { Refusal }
+import ./results
+import ./score { Side }
+import ./tonight
+import ./words
+
+// The names are as they were typed. If there's a game number, it has to be the next one.
+pub data GameResult { winner: Text, loser: Text, number: Int? = none }
+
+pub data Recorded { text: Text, announcement: Text }
+
+// `after` is `before` with something added in one place.
+pub spec fn has_one_insertion(before: [u8], after: [u8]) -> Bool {
+  after.size >= before.size and any at in 0..=before.size {
+    after[..at] == before[..at] and after[at + after.size - before.size..] == before[at..]
+  }
+}
+
+pub fn record(text: Str, played: GameResult) -> Recorded {
+  claim if succeeds { has_one_insertion(text.bytes, result.text.bytes) }
+
+  final = notation.parse(text)
+  playoffs = results.play(final)
+  (winner, loser) = report.two_teams_named(playoffs, played.winner, played.loser)
+  games = tonight.games(playoffs)
+  game = games.first_where(open => open.has_team(winner) and open.has_team(loser))
+    else fail not_playing(playoffs, winner, loser)
+
+  number = game.series.score.games_played() + 1
+  if played.number is some(given) and given != number {
+    fail Refusal {
+      message: "the next game of {game.top} v {game.bottom} is game {number}, not game {given}",
+    }
+  }
+
+  slot = slot_for(final, winner, loser)
+  updated = insert(text, slot.at, "{slot.before}{words.spelled(winner)}{slot.after}")
+  _ = results.load(updated) catch _ { panic("the new result would have spoiled the file") }
+
+  side: Side = if winner == game.top { :top } else { :bottom }
+  sentences = report.outcome(game, side).join("\n")
+  headline = "Recorded: {winner} beat {loser} in game {number} ({game.series.title})."
+  Recorded { text: updated, announcement: "{headline}\n{sentences}\n" }
+}
+
+fn not_playing(playoffs: Bracket, a: Str, b: Str) -> Refusal {
+  message = if meetings.meeting_place(playoffs, a, b) is some(series) {
+    "{a} and {b} haven't both reached their series ({series.title})"
+  } else {
+    report.how_it_ended(playoffs, [a, b])
+  }
+
+  Refusal { message }
+}
+
+// Finds the pairing that has one of the two teams on each side.
+fn slot_for(entry: Entry, a: Str, b: Str) -> read Slot {
+  from entry
+
+  match entry {
+    :team(_) => panic("two different teams part at some pairing")
+    :bye(inner) => slot_for(inner, a, b)
+    :series(pairing) => match (has_team(pairing.top, a), has_team(pairing.top, b)) {
+      (true, true) => slot_for(pairing.top, a, b)
+      (false, false) => slot_for(pairing.bottom, a, b)
+      else => pairing.next_result
+    }
+  }
+}
+
+fn has_team(entry: Entry, team: Str) -> Bool {
+  match entry {
+    :team(name) => name == team
+    :bye(inner) => has_team(inner, team)
+    :series(pairing) => has_team(pairing.top, team) or has_team(pairing.bottom, team)
+  }
+}
+
+fn insert(text: Str, at: Size, added: Str) -> Text {
+  claim has_one_insertion(text.bytes, result.bytes)
+
+  "{text[..at]}{added}{text[at..]}"
+}
