@@ -5,6 +5,7 @@ import scan
 import system
 import ./bracket { Bracket }
 import ./drawing
+import ./recording { GameResult }
 import ./report { Refusal }
 import ./results
 import ./words { Mistake }
@@ -18,9 +19,14 @@ type Command =
   | opponents(file: cli.File, team: Text?)  // list who a team, or each team, could still play
   | meet(file: cli.File, team: Text, other: Text)  // name the series where two teams could meet
   | tonight(file: cli.File, Tonight)  // say what the next game of each series decides
+  | record(file: cli.File, winner: Text, loser: Text, Record)  // add a game's result to the file
 
 data Tonight {
   elimination: Bool,  // list only the elimination games
+}
+
+data Record {
+  game: Int?,  // record it only if this is the number of the series' next game
 }
 
 Options is cli.Cli { command as "COMMAND" }
@@ -38,13 +44,36 @@ fn load(file: cli.File) -> Bracket {
   results.load(text) catch mistake { fail locate(mistake, file, text) }
 }
 
+// Runs that record in the same file take turns, and the file is replaced whole or not at all.
+fn record(file: cli.File, played: GameResult) -> Text {
+  var announcement = ""
+  io.update(file.path(), contents => {
+    saved = contents else fail io.error(file.path(), :missing)
+    text = saved.utf8() else fail io.error(file.path(), :not_utf8)
+    recorded = recording.record(text, played) catch Mistake(mistake) {
+      fail locate(mistake, file, text)
+    }
+
+    announcement = recorded.announcement
+    recorded.text.into_bytes()
+  })
+
+  announcement
+}
+
 fn run(command: Command) -> Text {
+  // Only `record` changes a file.
+  claim never uses files except [io.read_text, io.update]
+  claim if command is not :record(_, _, _, _) { io.update never called }
+
   match command {
     :check(file) => report.summary(load(file))
     :draw(file) => drawing.draw(load(file))
     :opponents(file, team) => report.opponents(load(file), team)
     :meet(file, team, other) => report.meeting(load(file), team, other)
     :tonight(file, options) => report.tonights_games(load(file), options.elimination)
+    :record(file, winner, loser, options) =>
+      record(file, GameResult { winner, loser, number: options.game })
   }
 }
 

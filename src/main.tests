@@ -1,5 +1,7 @@
 // These tests run the real main on a simulated machine.
-import server/scenarios { CommandResult, run_command, write_file }
+import server/scenarios {
+  CommandResult, check_all_or_nothing, check_concurrent, read_file, run_command, write_file,
+}
 
 const example: [u8] = embed "../examples/playoffs.txt"
 
@@ -127,4 +129,57 @@ test "draw shows the example's bracket" with scenarios {
 
       """
   })
+}
+
+test "record adds the result to the file, and says what it decided" with scenarios {
+  with_example(() => {
+    before = read_file("p") else panic("the example is there")
+    expect run_command("record p celtics knicks --game 5").stdout == """
+      Recorded: Celtics beat Knicks in game 5 (East).
+      Celtics take the series 4-1, and Knicks are out.
+      Celtics go on to play Thunder, Nuggets or Trail Blazers (Finals).
+
+      """
+    expect read_file("p") == before.replace("points down\n", "points down\n  Celtics\n")
+  })
+}
+
+test "a result that's refused leaves the file alone" with scenarios {
+  with_example(() => {
+    before = read_file("p")
+    expect run_command("record p Heat Knicks") == CommandResult {
+      exit_code: 1,
+      stderr: "bracket: Heat are out: they lost 3-1 to Knicks (Round 1)\n",
+    }
+
+    expect run_command("record p Celtics Knicks --game 4").exit_code == 1
+    expect read_file("p") == before
+
+    expect run_command("record x A B").exit_code == 2 and read_file("x") is none
+    write_file("p", "[A, B] best of 3 (C)")
+    expect run_command("record p A B") == CommandResult {
+      exit_code: 1,
+      stderr: "p:1:19: this series is between A and B, so C can't win a game\n",
+    }
+
+    expect read_file("p") == "[A, B] best of 3 (C)"
+  })
+}
+
+table Concurrent | arguments: Str {
+  clinch         | "record p Celtics Knicks"
+  extend         | "record p Knicks Celtics --game 5"
+  elsewhere      | "record p Nuggets 'Trail Blazers'"
+  look           | "tonight p"
+}
+
+test "two researchers at once act as if one went after the other" (
+  first: Concurrent,
+  second: Concurrent,
+) with scenarios {
+  with_example(() => check_concurrent(first.arguments, second.arguments))
+}
+
+test "after a crash or a disk fault, the file has the whole result or none of it" with scenarios {
+  with_example(() => check_all_or_nothing("record p Knicks Celtics"))
 }

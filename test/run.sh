@@ -27,3 +27,20 @@ expect_text err 'no such file or folder'
 
 bracket 0 --help
 expect_text out usage
+
+# Recording through a link changes the file behind it, and keeps its permissions.
+chmod 640 playoffs.txt
+ln -s playoffs.txt link.txt
+bracket 0 record link.txt 'trail blazers' heat
+expect_text playoffs.txt '(Heat, Trail Blazers)  # game 1 went to overtime'
+test -L link.txt
+ls -l playoffs.txt | grep -q '^-rw-r-----'
+
+# Of twelve runs at once, exactly the four that the series has room for are recorded.
+echo '[A, B] best of 7' > race.txt
+for run in 1 2 3 4 5 6 7 8 9 10 11 12; do
+  "$PROGRAM" record race.txt A B > "run$run.out" 2> /dev/null &
+done
+wait
+test "$(cat run*.out | grep -c Recorded)" = 4
+test "$(cat race.txt)" = '[A, B] best of 7 (A, A, A, A)'
