@@ -19,3 +19,21 @@
 4. Two surviving teams have exactly one series in which they could meet.
 5. A game is called an elimination game exactly when losing it would put a team out.
 6. Recording a result adds that one result, and changes nothing else that the researchers wrote.
+
+## Other rules that a user would notice
+
+- Every command refuses a file that has a mistake in it, `record` included.
+- Teams and series share one set of names, and each has one place in the bracket. Accents count.
+- A name can't hold a double quote or a control character. It needs quotes if it's `bye`, or looks
+  like a score.
+- A series with no name is called Final or Round N. Rounds are lined up from the final, and a bye
+  takes up a round.
+- A team can be paired directly with a later series, with no `bye` written.
+- A bracket can have at most 1,000 rounds. The spec gives no limit, but a deeper one could overflow
+  the stack. There's no limit on teams or games.
+- The file is UTF-8. A byte-order mark and CR LF line endings are accepted and kept.
+- If the `)` after a series' results begins its line, `record` puts the result on a new line above
+  it. Otherwise it goes right after the last result.
+- Without `--game`, recording the same result twice counts as two games, if the series has room.
+- Asking about an eliminated team isn't an error: the answer says how it went out.
+- A wrong result is corrected by editing the file.
