@@ -37,8 +37,10 @@ Finals = [East, West] best of 7
 - The results go in parentheses: each game's winner, in order, separated by commas or line breaks.
   They may begin with the series score so far, **in the order of the pair**. So `[A, B] best of 7
   (1-2, B)` has B leading 3-1.
-- `#` starts a comment. Case and spacing don't matter in a name. Put a name in double quotes if it
-  has any of `[ ] ( ) , = #`, as in `"Miami (OH)"`.
+- `#` starts a comment.
+- Case doesn't matter in a name, and nor do extra spaces around its words. The words themselves do:
+  `trail   blazers` is `Trail Blazers`, but `TrailBlazers` is another name.
+- Put a name in double quotes if it has any of `[ ] ( ) , = #`, as in `"Miami (OH)"`.
 
 ## Commands
 

@@ -11,7 +11,7 @@ pub data Phrase { text: Text, is_quoted: Bool, start: Size, end: Size }
 const ends_phrase = ascii_set("[](),=#\"\r\n")
 const ends_quote = ascii_set("\"\r\n")
 
-// Two spellings are the same name if they have the same key. It ignores case and spacing.
+// Two spellings are the same name if they have the same key. It ignores case and extra spaces.
 pub fn key(name: Str) -> Text { unicode.name_key(single_spaced(name)) }
 
 fn single_spaced(text: Str) -> Text { unicode.words(text).join(" ") }

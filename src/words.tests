@@ -25,7 +25,8 @@ test "scores and lengths" {
   expect phrase(each("best of", "best of 7.5", "best of -1", "7")).length() is none
 }
 
-test "case and spacing don't make a different name, but accents do" {
-  expect key(" TRAIL\u{a0}blazers") == key("Trail Blazers")
+test "case and extra spaces don't make a different name, but a missing space or an accent does" {
+  expect key(each(" TRAIL\u{a0}blazers", "trail   blazers")) == key("Trail Blazers")
+  expect key("TrailBlazers") != key("Trail Blazers")
   expect key("Montréal") == key("Montre\u{301}al") and key("Montréal") != key("Montreal")
 }
