@@ -23,6 +23,20 @@ pub spec fn is_entered(bracket: Bracket, team: Str) -> Bool {
   }
 }
 
+// The series is somewhere in the bracket.
+pub spec fn has_series(bracket: Bracket, wanted: Series) -> Bool {
+  match bracket {
+    :team(_) => false
+    :bye(inner) => has_series(inner, wanted)
+    :series(series) => series == wanted or comes_before(wanted, series)
+  }
+}
+
+// The earlier series is on the way to the later one, which can't begin until it's over.
+pub spec fn comes_before(earlier: Series, later: Series) -> Bool {
+  has_series(later.top, earlier) or has_series(later.bottom, earlier)
+}
+
 // Some series that the team is in has been won by the other side.
 pub spec fn is_eliminated(bracket: Bracket, team: Str) -> Bool {
   match bracket {
@@ -121,6 +135,8 @@ pub fn Bracket.winner(self) -> Str? {
 // Returns the teams that could still come through, from top to bottom.
 pub fn Bracket.survivors(self) -> List<Text> {
   claim every team: Text { result.has(team) == survives(self, team) }
+  claim every team: Text { result.count_of(team) <= 1 }
+  claim not result.is_empty()
 
   match self {
     :team(name) => [name]

@@ -1,5 +1,7 @@
 // Who can still meet whom, and where.
-import ./bracket { Bracket, Series, is_eliminated, is_entered, survives }
+import ./bracket {
+  Bracket, Series, comes_before, has_advanced, has_series, is_eliminated, is_entered, survives,
+}
 import ./score { Side, has_majority }
 
 // A series that's ahead of a team, and the teams that it could play there.
@@ -59,6 +61,19 @@ pub fn road(playoffs: Bracket, team: Str) -> List<Meeting>? {
     }
   }
 
+  // Each series is one of this bracket's, and lists at least one opponent and none twice.
+  claim if result is some(meetings) {
+    every ahead in meetings {
+      has_series(playoffs, ahead.series)
+        and not ahead.opponents.is_empty()
+        and every other: Text { ahead.opponents.count_of(other) <= 1 }
+    }
+  }
+
+  claim if result is some(meetings) {
+    every at in 1..meetings.size { comes_before(meetings[at - 1].series, meetings[at].series) }
+  }
+
   match playoffs {
     :team(name) => if name == team { [] } else { none }
     :bye(inner) => road(inner, team)
@@ -82,7 +97,7 @@ pub fn meeting_place(playoffs: Bracket, a: Str, b: Str) -> read Series? {
   from playoffs
   claim (result is not none) == (a != b and survives(playoffs, a) and survives(playoffs, b))
   claim if result is some(series) {
-    could_meet_in(series, a, b) and series.score.winner() is none
+    has_series(playoffs, series) and could_meet_in(series, a, b) and series.score.winner() is none
   }
 
   for ahead in try road(playoffs, a) {
@@ -92,10 +107,17 @@ pub fn meeting_place(playoffs: Bracket, a: Str, b: Str) -> read Series? {
   none
 }
 
+// Returns where a team went out, or none if it hasn't.
 pub fn defeat(playoffs: Bracket, team: Str) -> Defeat? {
   from playoffs
   claim (result is not none) == is_eliminated(playoffs, team)
-  claim if result is some(lost) { has_majority(lost.series.score, lost.side.other()) }
+
+  // The team had reached this series, and the other side won it.
+  claim if result is some(lost) {
+    has_series(playoffs, lost.series)
+      and has_advanced(lost.series.side(lost.side), team)
+      and has_majority(lost.series.score, lost.side.other())
+  }
 
   match playoffs {
     :team(_) => none
