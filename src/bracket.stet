@@ -158,3 +158,33 @@ proof fn only_entrants_are_eliminated(bracket: Bracket, team: Str) {
 pub proof fn only_the_winner_survives(bracket: Bracket, winner: Str, team: Str) {
   claim if has_advanced(bracket, winner) { survives(bracket, team) == (team == winner) }
 }
+
+pub proof fn has_a_team(bracket: Bracket) {
+  claim any team: Text { is_entered(bracket, team) }
+
+  match bracket {
+    :team(name) => { prove is_entered(bracket, name) }
+    :bye(inner) => has_a_team(inner)
+    :series(series) => has_a_team(series.top)
+  }
+}
+
+proof fn has_the_teams_of_its_series(bracket: Bracket, series: Series, team: Str) {
+  about has_series(bracket, series), is_entered(bracket, team)
+  claim if has_series(bracket, series)
+      and (is_entered(series.top, team) or is_entered(series.bottom, team)) {
+    is_entered(bracket, team)
+  }
+}
+
+// No team has two places in a bracket, so no series does.
+pub proof fn series_has_one_place(last: Series, series: Series) {
+  claim not comes_before(last, last) by {
+    has_a_team(last.top)
+    has_a_team(last.bottom)
+  }
+
+  claim not (has_series(last.top, series) and has_series(last.bottom, series)) by {
+    has_a_team(series.top)
+  }
+}

@@ -1,5 +1,5 @@
 // The games that can be played next: one in each series that has both its teams and isn't over.
-import ./bracket { Bracket, Series, has_advanced, is_settled }
+import ./bracket { Bracket, Series, has_advanced, has_series, is_entered, is_settled, survives }
 import ./score { Side }
 
 // The series that a winner goes on to, and the side that it will face there.
@@ -23,25 +23,87 @@ pub spec fn open_series_count(playoffs: Bracket) -> Int {
   }
 }
 
+// Both its teams are known, and neither has won it.
+pub spec fn is_under_way(series: Series) -> Bool {
+  is_settled(series.top) and is_settled(series.bottom) and series.score.winner() is none
+}
+
+proof fn nothing_is_under_way_once_settled(part: Bracket, series: Series) {
+  about has_series(part, series), is_under_way(series)
+  claim if is_settled(part) and has_series(part, series) { not is_under_way(series) }
+}
+
+// Whoever wins the series comes through this part of the bracket, with only byes on the way.
+pub spec fn ends_in(part: Bracket, last: Series) -> Bool {
+  match part {
+    :team(_) => false
+    :bye(inner) => ends_in(inner, last)
+    :series(series) => series == last
+  }
+}
+
+// The game's winner goes straight on to its next series, and is on the side that it doesn't face.
+pub spec fn leads_on(playoffs: Bracket, game: Game) -> Bool {
+  game.next is some(next)
+    and has_series(playoffs, next.series)
+    and ends_in(next.series.side(next.against.other()), game.series)
+}
+
 // Returns the games from top to bottom. `next` is where the winner of `playoffs` goes, if anywhere.
 pub fn games(playoffs: Bracket, next: NextSeries? = none) -> List<Game> {
   claim result.size == open_series_count(playoffs)
 
-  // The playoffs never get stuck.
-  claim result.is_empty() == is_settled(playoffs)
+  // Each series that's under way has one game, and no other series has any.
+  claim every series: Series {
+    result.count(game => game.series == series)
+      == Int(has_series(playoffs, series) and is_under_way(series))
+  }
+
   claim every game in result {
     game.series.score.winner() is none
       and has_advanced(game.series.top, game.top)
       and has_advanced(game.series.bottom, game.bottom)
   }
 
+  // Each winner goes on to the very next series. Only the final leads out of `playoffs`.
+  claim every game in result {
+    if ends_in(playoffs, game.series) { game.next == next } else { leads_on(playoffs, game) }
+  }
+
+  // The playoffs never get stuck, nobody has two games, and nobody plays after going out.
+  claim result.is_empty() == is_settled(playoffs)
+  claim every team: Text {
+    result.count(game => game.has_team(team)) <= Int(survives(playoffs, team))
+  }
+
   match playoffs {
     :team(_) => []
     :bye(inner) => games(inner, next)
     :series(series) => {
+      prove every other: Series {
+        Int(series == other)
+            + Int(has_series(series.top, other))
+            + Int(has_series(series.bottom, other))
+          <= 1
+      } by {
+        bracket.series_has_one_place(series, other)
+      }
+
       earlier = games(series.top, NextSeries { series, against: :bottom })
         + games(series.bottom, NextSeries { series, against: :top })
       (some(top), some(bottom)) = (series.top.winner(), series.bottom.winner()) else return earlier
+      prove every team: Text {
+        if team == top { survives(series.top, team) }
+      } by {
+        bracket.only_the_winner_survives(series.top, top, team)
+      }
+
+      prove every team: Text {
+        if team == bottom { survives(series.bottom, team) }
+      } by {
+        bracket.only_the_winner_survives(series.bottom, bottom, team)
+      }
+
       if series.score.winner() is none { [Game { series, top, bottom, next }] } else { [] }
     }
   }

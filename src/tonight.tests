@@ -1,0 +1,17 @@
+import ./results
+
+// Returns each game as its two teams, and then the series and the side that its winner faces.
+fn schedule(text: Str) -> List<Text> {
+  playoffs = results.load(text)
+  games(playoffs).map(game => {
+    onward: Text = game.next.map(next => "{next.series.title}, {next.against}") else "the title"
+    "{game.top}{game.bottom} to {onward}"
+  })
+}
+
+test "each series under way has a game, whose winner goes on past any byes" {
+  expect schedule("[[[[A, B] best of 1, bye], C] best of 1, [D, E] best of 3 (D)] best of 1")
+    == ["AB to Round 3, bottom", "DE to Final, top"]
+  expect schedule("[[[A, B] best of 1 (B), C] best of 1, bye]") == ["BC to the title"]
+  expect schedule("[A, B] best of 1 (A)").is_empty()
+}
