@@ -71,7 +71,12 @@ pub fn tonights_games(playoffs: Bracket, only_elimination: Bool) -> Text {
     return "No games are left. {champion} are the champions.\n"
   }
 
-  games = tonight.games(playoffs).filter(game => game.is_elimination() or not only_elimination)
+  games = if only_elimination {
+    tonight.elimination_games(playoffs)
+  } else {
+    tonight.games(playoffs)
+  }
+
   if games.is_empty() { return "There are no elimination games.\n" }
   games.map(game => preview(game)).join("\n")
 }
@@ -82,7 +87,7 @@ fn preview(game: Game) -> Text {
   if score.games_played() > 0 { text.add(" {standing(score, game.top, game.bottom)}.") }
   text.add("\n")
 
-  at_risk = Side.all.filter(side => score.faces_elimination(side)).map(side => game.team(side))
+  at_risk = game.at_risk()
   if not at_risk.is_empty() {
     text.add("  Elimination game for {at_risk.join(" and ")}.\n")
   }

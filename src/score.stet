@@ -3,6 +3,8 @@
 pub type Side = top | bottom
 
 pub fn Side.other(self) -> Side {
+  claim result != self
+
   if self is :top { :bottom } else { :top }
 }
 

@@ -1,5 +1,5 @@
 // The games that can be played next: one in each series that has both its teams and isn't over.
-import ./bracket { Bracket, Series, has_advanced, has_series, is_entered, is_settled, survives }
+import ./bracket { Bracket, Series, has_advanced, has_series, is_eliminated, is_settled, survives }
 import ./score { Side }
 
 // The series that a winner goes on to, and the side that it will face there.
@@ -70,6 +70,15 @@ pub fn games(playoffs: Bracket, next: NextSeries? = none) -> List<Game> {
     if ends_in(playoffs, game.series) { game.next == next } else { leads_on(playoffs, game) }
   }
 
+  // Whoever is left on the other side of that series hasn't gone out anywhere else.
+  claim every game in result {
+    if not ends_in(playoffs, game.series) and game.next is some(onward) {
+      every rival: Text {
+        if survives(onward.series.side(onward.against), rival) { survives(playoffs, rival) }
+      }
+    }
+  }
+
   // The playoffs never get stuck, nobody has two games, and nobody plays after going out.
   claim result.is_empty() == is_settled(playoffs)
   claim every team: Text {
@@ -109,6 +118,54 @@ pub fn games(playoffs: Bracket, next: NextSeries? = none) -> List<Game> {
   }
 }
 
+// One more win would give this side a majority of the scheduled games.
+pub spec fn can_clinch(series: Series, side: Side) -> Bool {
+  series.score.winner() is none and 2 * (series.score.wins(side) + 1) > series.score.length
+}
+
+// Returns the teams that are out if they lose this game, with the top one first.
+pub fn Game.at_risk(self) -> List<Str> {
+  claim match (can_clinch(@series, :bottom), can_clinch(@series, :top)) {
+    (true, true) => result == [@top, @bottom]
+    (true, false) => result == [@top]
+    (false, true) => result == [@bottom]
+    (false, false) => result.is_empty()
+  }
+
+  var teams = List<Str>()
+  if @series.score.faces_elimination(:top) { teams.push(@top) }
+  if @series.score.faces_elimination(:bottom) { teams.push(@bottom) }
+  teams
+}
+
 pub fn Game.is_elimination(self) -> Bool {
+  claim result == (can_clinch(@series, :top) or can_clinch(@series, :bottom))
+
   @series.score.faces_elimination(:top) or @series.score.faces_elimination(:bottom)
+}
+
+pub fn elimination_games(playoffs: Bracket) -> List<Game> {
+  from playoffs
+  claim every series: Series {
+    result.count(game => game.series == series) == Int(
+      has_series(playoffs, series)
+        and is_under_way(series)
+        and (can_clinch(series, :top) or can_clinch(series, :bottom))
+    )
+  }
+
+  games(playoffs).filter(game => game.is_elimination())
+}
+
+// Nobody goes out without a warning, and nobody is warned who would still be in. `after` is the
+// game's series once `loser` has lost it.
+pub proof fn is_at_risk_exactly_if_a_loss_eliminates(game: Game, loser: Side, after: Series) {
+  require has_advanced(game.series.top, game.top), has_advanced(game.series.bottom, game.bottom)
+  require after.top == game.series.top, after.bottom == game.series.bottom
+  require game.series.score.after_win(loser.other()) returns score and after.score == score
+
+  claim game.at_risk().has(game.team(loser)) == is_eliminated(:series(after), game.team(loser))
+
+  bracket.only_the_winner_survives(after.top, game.top, game.top)
+  bracket.only_the_winner_survives(after.bottom, game.bottom, game.bottom)
 }

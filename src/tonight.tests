@@ -15,3 +15,12 @@ test "each series under way has a game, whose winner goes on past any byes" {
   expect schedule("[[[A, B] best of 1 (B), C] best of 1, bye]") == ["BC to the title"]
   expect schedule("[A, B] best of 1 (A)").is_empty()
 }
+
+test "an elimination game is one that either team, or both, can't afford to lose" {
+  playoffs = results.load("""
+    [[[A, B] best of 3 (A), [C, D] best of 3 (D)] best of 1,
+      [[E, F] best of 5 (1-1), [G, H] best of 1] best of 1] best of 1
+    """)
+  expect games(playoffs).map(game => game.at_risk().join("")) == ["B", "C", "", "GH"]
+  expect elimination_games(playoffs).map(game => game.top) == ["A", "C", "G"]
+}
