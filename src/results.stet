@@ -1,15 +1,35 @@
 // Checks a file's results by playing them in order, which turns its pairings into a bracket.
 import ./bracket { Bracket, Series }
 import ./notation { Entry, Pairing }
+import ./rulebook { are_allowed, games_in, is_allowed, is_bracket_of, is_valid, wins, wins_in }
 import ./score { Score, Side }
 import ./words { Mistake, Phrase }
 
-pub fn load(text: Str) -> Bracket { play(notation.parse(text)) }
+pub fn load(text: Str) -> Bracket {
+  // A file is accepted exactly when its results are allowed, and then the bracket is the one
+  // written.
+  claim if notation.parse(text) returns final {
+    if is_valid(final) { succeeds and is_bracket_of(final, result) } else { fails }
+  } else {
+    fails
+  }
+
+  play(notation.parse(text))
+}
 
 // Rounds are counted back from the final, so a team that starts late doesn't renumber its series.
-pub fn play(final: Entry) -> Bracket { play_entry(final, final.rounds(), is_final: true) }
+pub fn play(final: Entry) -> Bracket {
+  claim if is_valid(final) { succeeds and is_bracket_of(final, result) } else { fails }
+
+  play_entry(final, final.rounds(), is_final: true)
+}
 
 fn play_entry(entry: Entry, round: Int, is_final: Bool = false) -> Bracket {
+  claim succeeds == is_valid(entry)
+  claim if succeeds {
+    is_bracket_of(entry, result) and result.winner() == rulebook.winner(entry)
+  }
+
   match entry {
     :team(name) => :team(name)
     :bye(inner) => :bye(play_entry(inner, round - 1))
@@ -24,8 +44,38 @@ fn play_entry(entry: Entry, round: Int, is_final: Bool = false) -> Bracket {
 }
 
 fn play_games(pairing: Pairing, top: Str?, bottom: Str?) -> Score {
+  claim succeeds == are_allowed(pairing, top, bottom)
+  claim if succeeds {
+    result.length == pairing.length
+      and result.top == wins(pairing.results, :top, top)
+      and result.bottom == wins(pairing.results, :bottom, bottom)
+  }
+
+  // No result is passed over or counted twice, and a series' winner won its last game.
+  claim if succeeds {
+    result.games_played() == pairing.results.sum(written => games_in(written))
+  }
+
+  claim if succeeds and result.winner() is some(side) {
+    pairing.results.last() is some(last)
+      and wins_in(last, side, if side is :top { top } else { bottom }) > 0
+  }
+
   var score = Score.new(pairing.length)
   for index, written in pairing.results {
+    invariant score.length == pairing.length
+    invariant score.top == wins(pairing.results[..index], :top, top)
+    invariant score.bottom == wins(pairing.results[..index], :bottom, bottom)
+    invariant score.games_played() == pairing.results[..index].sum(earlier => games_in(earlier))
+    invariant if score.winner() is some(side) {
+      index > 0
+        and wins_in(pairing.results[index - 1], side, if side is :top { top } else { bottom }) > 0
+    }
+
+    invariant every at in 0..index {
+      is_allowed(pairing.results[at], pairing.results[..at], pairing.length, top, bottom)
+    }
+
     if index == 0 and written.score() == (0, 0) { continue }
     (some(top_team), some(bottom_team)) = (top, bottom)
       else fail mistake(written, "this series can't have results until both its teams are known")
@@ -51,9 +101,15 @@ fn play_games(pairing: Pairing, top: Str?, bottom: Str?) -> Score {
 
 fn side_named(name: Phrase, top: Str, bottom: Str) -> Side {
   key = words.key(name.text)
-  if key == words.key(top) { return :top }
-  if key == words.key(bottom) { return :bottom }
-  fail mistake(name, "this series is between {top} and {bottom}, so {name.text} can't win a game")
+  match (key == words.key(top), key == words.key(bottom)) {
+    (true, false) => :top
+    (false, true) => :bottom
+    (true, true) => panic("the parser refuses two teams with the same name")
+    (false, false) => fail mistake(
+      name,
+      "this series is between {top} and {bottom}, so {name.text} can't win a game",
+    )
+  }
 }
 
 fn mistake(phrase: Phrase, take message: Text) -> Mistake { Mistake { at: phrase.start, message } }

@@ -35,6 +35,11 @@ test "only the two teams can win a game" {
     == "22: a series score can only be the first result"
 }
 
+test "a team that's named like a score is told from one by its quotes" {
+  expect load(`[A, "1-0"] best of 3 (1-0, "1-0", A)`).winner() == "A"
+  expect load(`[A, "1-0"] best of 3 ("1-0", "1-0")`).winner() == "1-0"
+}
+
 test "a series without a name is called by its round" {
   :series(final) = load("[[A, B] best of 1, [C, In = [D, E] best of 1] best of 1] best of 1")
     else panic("a series")

@@ -1,0 +1,99 @@
+// What a file's results mean, and which ones are allowed. Only claims use this, and it counts the
+// results as they were written, where results.stet plays them one at a time.
+import ./bracket { Bracket }
+import ./notation { Entry, Pairing }
+import ./score { Side }
+import ./words { Phrase }
+
+spec fn is_win_for(written: Phrase, team: Str) -> Bool {
+  written.score() is none and words.key(written.text) == words.key(team)
+}
+
+pub spec fn games_in(written: Phrase) -> Int {
+  if written.score() is some((top, bottom)) { top + bottom } else { 1 }
+}
+
+// The wins that one result gives to the team on this side.
+pub spec fn wins_in(written: Phrase, side: Side, team: Str?) -> Int {
+  if written.score() is some((top, bottom)) {
+    return if side is :top { top } else { bottom }
+  }
+
+  Int(team is some(name) and is_win_for(written, name))
+}
+
+pub spec fn wins(results: [Phrase], side: Side, team: Str?) -> Int {
+  results.sum(written => wins_in(written, side, team))
+}
+
+// The result can follow the earlier ones. `top` and `bottom` are the teams, if they're known.
+pub spec fn is_allowed(
+  written: Phrase,
+  earlier: [Phrase],
+  length: Int,
+  top: Str?,
+  bottom: Str?,
+) -> Bool {
+  if written.score() is some((top_wins, bottom_wins)) {
+    return earlier.is_empty()
+      and ((top_wins, bottom_wins) == (0, 0) or (top is not none and bottom is not none))
+      and 0 <= 2 * top_wins <= length + 1
+      and 0 <= 2 * bottom_wins <= length + 1
+      and top_wins + bottom_wins <= length
+  }
+
+  top is some(top_team)
+    and bottom is some(bottom_team)
+    and (is_win_for(written, top_team) or is_win_for(written, bottom_team))
+    and 2 * wins(earlier, :top, top) < length
+    and 2 * wins(earlier, :bottom, bottom) < length
+}
+
+pub spec fn are_allowed(pairing: Pairing, top: Str?, bottom: Str?) -> Bool {
+  every at, written in pairing.results {
+    is_allowed(written, pairing.results[..at], pairing.length, top, bottom)
+  }
+}
+
+// The team that the written results take through this part of the bracket.
+pub spec fn winner(entry: Entry) -> Str? {
+  claim if result is some(team) { team.size <= Size.max_items() }
+
+  match entry {
+    :team(name) => name
+    :bye(inner) => winner(inner)
+    :series(pairing) => {
+      top = winner(pairing.top)
+      bottom = winner(pairing.bottom)
+      if 2 * wins(pairing.results, :top, top) > pairing.length { return top }
+      if 2 * wins(pairing.results, :bottom, bottom) > pairing.length { return bottom }
+      none
+    }
+  }
+}
+
+pub spec fn is_valid(entry: Entry) -> Bool {
+  match entry {
+    :team(_) => true
+    :bye(inner) => is_valid(inner)
+    :series(pairing) => is_valid(pairing.top)
+      and is_valid(pairing.bottom)
+      and are_allowed(pairing, winner(pairing.top), winner(pairing.bottom))
+  }
+}
+
+// The bracket has the file's teams, byes, names and lengths, and each score is the sum of its
+// results.
+pub spec fn is_bracket_of(entry: Entry, playoffs: Bracket) -> Bool {
+  match entry {
+    :team(name) => playoffs is :team(team) and team == name
+    :bye(inner) => playoffs is :bye(part) and is_bracket_of(inner, part)
+    :series(pairing) => playoffs is :series(series)
+      and is_bracket_of(pairing.top, series.top)
+      and is_bracket_of(pairing.bottom, series.bottom)
+      and (pairing.name is none or pairing.name == series.title)
+      and series.score.length == pairing.length
+      and series.score.top == wins(pairing.results, :top, winner(pairing.top))
+      and series.score.bottom == wins(pairing.results, :bottom, winner(pairing.bottom))
+  }
+}
