@@ -2,6 +2,7 @@
 import ./bracket { Bracket }
 import ./meetings
 import ./notation { Entry, Slot }
+import ./proofreading { adds_one_win, comments }
 import ./report { Refusal }
 import ./results
 import ./score { Side }
@@ -23,6 +24,14 @@ pub spec fn has_one_insertion(before: [u8], after: [u8]) -> Bool {
 pub fn record(text: Str, played: GameResult) -> Recorded {
   claim if succeeds { has_one_insertion(text.bytes, result.text.bytes) }
 
+  // These hold because every call checks them, since the parser has no proof.
+  claim if succeeds {
+    notation.parse(text) returns before
+      and adds_one_win(before, result.text, played.winner, played.loser)
+  }
+
+  claim if succeeds { comments(result.text) == comments(text) }
+
   final = notation.parse(text)
   playoffs = results.play(final)
   (winner, loser) = report.two_teams_named(playoffs, played.winner, played.loser)
@@ -39,7 +48,10 @@ pub fn record(text: Str, played: GameResult) -> Recorded {
 
   slot = slot_for(final, winner, loser)
   updated = insert(text, slot.at, "{slot.before}{words.spelled(winner)}{slot.after}")
-  _ = results.load(updated) catch _ { panic("the new result would have spoiled the file") }
+  if not adds_one_win(final, updated, played.winner, played.loser)
+      or comments(updated) != comments(text) {
+    panic("the new result would have spoiled the file")
+  }
 
   side: Side = if winner == game.top { :top } else { :bottom }
   sentences = report.outcome(game, side).join("\n")

@@ -6,8 +6,7 @@ import ./score { Score, Side }
 import ./words { Mistake, Phrase }
 
 pub fn load(text: Str) -> Bracket {
-  // A file is accepted exactly when its results are allowed, and then the bracket is the one
-  // written.
+  // A file is accepted exactly when its results are allowed, and the bracket is the one written.
   claim if notation.parse(text) returns final {
     if is_valid(final) { succeeds and is_bracket_of(final, result) } else { fails }
   } else {
