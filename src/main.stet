@@ -31,6 +31,11 @@ data Record {
 
 Options is cli.Cli { command as "COMMAND" }
 
+// There's one way to change a file, and only `run` leads to it.
+claim never uses files except [io.read_text, io.update]
+claim never uses io.update except [record]
+claim never uses record except [run]
+
 // The message for a mistake in the file, which begins with the file's name, line and column.
 data InvalidFile { message: Text }
 
@@ -48,6 +53,13 @@ fn load(file: cli.File) -> Bracket {
 fn record(file: cli.File, played: GameResult) -> Text {
   var announcement = ""
   io.update(file.path(), contents => {
+    // What's saved is what recording.record made of the file's own text, for this result.
+    claim if succeeds {
+      any recording.record(was, game) returned made {
+        contents == was.bytes and game == played and result == made.text.bytes
+      }
+    }
+
     saved = contents else fail io.error(file.path(), :missing)
     text = saved.utf8() else fail io.error(file.path(), :not_utf8)
     recorded = recording.record(text, played) catch Mistake(mistake) {
@@ -62,8 +74,8 @@ fn record(file: cli.File, played: GameResult) -> Text {
 }
 
 fn run(command: Command) -> Text {
-  // Only `record` changes a file.
-  claim never uses files except [io.read_text, io.update]
+  // Only `record` changes a file, and it does that once.
+  claim io.update.calls.size <= 1
   claim if command is not :record(_, _, _, _) { io.update never called }
 
   match command {

@@ -163,6 +163,10 @@ test "a result that's refused leaves the file alone" with scenarios {
     }
 
     expect read_file("p") == "[A, B] best of 3 (C)"
+
+    write_file("p", [0xff])
+    expect run_command("record p A B").exit_code == 2
+    expect scenarios.read_file_bytes("p") == [0xff]
   })
 }
 

@@ -24,6 +24,18 @@ pub spec fn has_one_insertion(before: [u8], after: [u8]) -> Bool {
 pub fn record(text: Str, played: GameResult) -> Recorded {
   claim if succeeds { has_one_insertion(text.bytes, result.text.bytes) }
 
+  // A result is taken exactly when it's the next game of a series under way.
+  claim if results.load(text) returns playoffs
+      and report.two_teams_named(playoffs, played.winner, played.loser) returns (winner, loser) {
+    succeeds == any game in tonight.games(playoffs) {
+      game.has_team(winner)
+        and game.has_team(loser)
+        and (played.number is none or played.number == game.series.score.games_played() + 1)
+    }
+  } else {
+    fails
+  }
+
   // These hold because every call checks them, since the parser has no proof.
   claim if succeeds {
     notation.parse(text) returns before

@@ -1,5 +1,5 @@
 // Answers the researchers' questions in words.
-import ./bracket { Bracket, Series }
+import ./bracket { Bracket, Series, is_entered }
 import ./meetings
 import ./score { Score, Side }
 import ./tonight { Game }
@@ -10,6 +10,16 @@ pub data Refusal { message: Text }
 
 // Returns the team's name as the file spells it.
 pub fn team_named(playoffs: Bracket, typed: Str) -> Text {
+  claim if succeeds {
+    is_entered(playoffs, result) and words.key(result) == words.key(typed)
+  }
+
+  claim if fails {
+    every team: Text {
+      if is_entered(playoffs, team) { words.key(team) != words.key(typed) }
+    }
+  }
+
   key = words.key(typed)
   teams = playoffs.teams()
   teams.first_where(team => words.key(team) == key)
@@ -17,6 +27,14 @@ pub fn team_named(playoffs: Bracket, typed: Str) -> Text {
 }
 
 pub fn two_teams_named(playoffs: Bracket, first: Str, second: Str) -> (Text, Text) {
+  claim if team_named(playoffs, first) returns a
+      and team_named(playoffs, second) returns b
+      and a != b {
+    succeeds and result == (a, b)
+  } else {
+    fails
+  }
+
   a = team_named(playoffs, first)
   b = team_named(playoffs, second)
   if a == b { fail Refusal { message: "{a} can't play themselves" } }
