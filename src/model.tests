@@ -175,6 +175,10 @@ pub fn Model.title(self, index: Int) -> Text {
   if @rounds_after(@team_count + index) == 0 { "Final" } else { "Round {@round(index)}" }
 }
 
+pub fn Model.heading(self, index: Int) -> Text {
+  "{@title(index)}, best of {2 * @series[index].needed - 1}"
+}
+
 pub fn Model.file(self) -> Text {
   var earlier = "# The playoffs\n"
   final = @write(@last_node(), edit earlier)

@@ -1,4 +1,5 @@
 // Plays generated playoffs through the file's text, and compares the answers with a plain model.
+import ./answers { Answers }
 import ./drawing
 import ./model { Model, Plan, Position, names }
 import ./recording { GameResult }
@@ -8,45 +9,24 @@ import ./results
 // Either the next game of an open series, or a result between any two teams.
 type Step = next_game(Position, Bool) | any_result(Position, Position)
 
-// Returns the lines that `opponents` prints under a team's name.
-fn opponent_lines(season: Model, team: Int) -> List<Text> {
-  meetings = season.meetings()
-  var lines = List<Text>()
-  for index in 0..season.series.size {
-    var rivals = List<Text>()
-    for other, name in names {
-      if meetings.has((index, team, other)) { rivals.push(name) }
-    }
-
-    last = rivals.pop() else continue
-    others = if rivals.is_empty() { "" } else { "{rivals.join(", ")} or " }
-    lines.push("  {season.title(index)}: {others}{last}")
-  }
-
-  lines
-}
-
-fn elimination_lines(season: Model) -> List<Text> {
-  season.open_series().filter_map(((index, teams)) => {
-    series = season.series[index]
-    var at_risk = List<Text>()
-    if series.wins.bottom + 1 == series.needed { at_risk.push(names[teams.top]) }
-    if series.wins.top + 1 == series.needed { at_risk.push(names[teams.bottom]) }
-    if at_risk.is_empty() { none } else { "  Elimination game for {at_risk.join(" and ")}." }
-  })
-}
-
 fn expect_same_answers(season: Model) {
   playoffs = results.load(season.file())
-  for team, name in names[..season.team_count] {
-    expect report.opponents(playoffs, name).lines()[1..].join("\n")
-      == opponent_lines(season, team).join("\n")
+  answers = Answers.of(season)
+  expect report.summary(playoffs) == answers.check()
+  expect report.opponents(playoffs, none) == answers.all_opponents()
+  for only_elimination in [false, true] {
+    expect report.tonights_games(playoffs, only_elimination) == answers.tonight(only_elimination)
   }
 
-  preview = report.tonights_games(playoffs, false)
-  expect preview.count(" v ") == season.open_series().size
-  expect preview.lines().filter(line => line.contains("Elimination")).join("\n")
-    == elimination_lines(season).join("\n")
+  for a in 0..season.team_count {
+    expect report.opponents(playoffs, names[a]) == answers.opponents(a)
+    for b in 0..season.team_count {
+      if a != b {
+        expect report.meeting(playoffs, names[a], names[b]) == answers.meet(a, b)
+      }
+    }
+  }
+
   expect drawing.draw(playoffs).lines().size == 2 * season.team_count - 1
 }
 
@@ -61,13 +41,15 @@ fn take_step(edit season: Model, step: Step) {
     }
   }
 
-  file = season.file()
+  before = copy season
   played = GameResult { winner: names[winner].lower_ascii(), loser: names[loser] }
   if season.play(winner, loser) is not none {
-    expect recording.record(file, played).text == season.file()
+    recorded = recording.record(before.file(), played)
+    expect recorded.text == season.file()
+    expect recorded.announcement == Answers.of(before).record(winner, loser)
     expect_same_answers(season)
   } else {
-    expect recording.record(file, played) fails Refusal { .. }
+    expect recording.record(before.file(), played) fails Refusal { .. }
   }
 }
 
@@ -76,9 +58,7 @@ test "whole playoffs agree with the model" (plan: Plan, steps: List<Step>) {
   expect_same_answers(season)
   for step in steps { take_step(edit season, step) }
   while not season.open_series().is_empty() { take_step(edit season, :next_game(0, true)) }
-  count = season.series.size
-  expect report.summary(results.load(season.file()))
-    .contains("{count} of {count} series decided. Champions: ")
+  expect report.summary(results.load(season.file())).contains("Champions: ")
 }
 
 const example: [u8] = embed "../examples/playoffs.txt"

@@ -1,0 +1,139 @@
+// What each command should say, word for word, about the model's playoffs.
+import ./model { Model, Sides, names }
+
+// The playoffs at one moment, with every meeting that's still possible.
+pub data Answers { season: read Model, meetings: Set<(Int, Int, Int)> }
+
+pub fn Answers.of(season: Model) -> Answers { Answers { season, meetings: season.meetings() } }
+
+// Returns the series in which a team could still play, and who against.
+fn Answers.road(self, team: Int) -> List<(Text, Text)> {
+  var road = List<(Text, Text)>()
+  for index in 0..@season.series.size {
+    var rivals = List<Text>()
+    for other, name in names {
+      if @meetings.has((index, team, other)) { rivals.push(name) }
+    }
+
+    last = rivals.pop() else continue
+    others: Text = if rivals.is_empty() { "" } else { "{rivals.join(", ")} or " }
+    road.push((@season.title(index), others + last))
+  }
+
+  road
+}
+
+fn Answers.defeat(self, team: Int) -> Text? {
+  for index, series in @season.series {
+    teams = @season.teams_in(index) else continue
+    winner = @season.winner(@season.team_count + index) else continue
+    if team != winner and (team == teams.top or team == teams.bottom) {
+      lost = "they lost {tally(series.wins)} to {names[winner]}"
+      return "{names[team]} are out: {lost} ({@season.title(index)})"
+    }
+  }
+
+  none
+}
+
+fn Answers.survivors(self) -> List<Int> {
+  List.filled_by(@season.team_count, team => team).filter(team => @defeat(team) is none)
+}
+
+fn Answers.champion(self) -> Text? { names[try @season.winner(@season.last_node())] }
+
+fn tally(wins: Sides) -> Text {
+  if wins.top > wins.bottom { "{wins.top}-{wins.bottom}" } else { "{wins.bottom}-{wins.top}" }
+}
+
+fn standing(wins: Sides, teams: Sides) -> Text {
+  if wins.top > wins.bottom { return "{names[teams.top]} lead {tally(wins)}." }
+  if wins.top < wins.bottom { return "{names[teams.bottom]} lead {tally(wins)}." }
+  if wins.top == 0 { "No games have been played." } else { "The series is tied {tally(wins)}." }
+}
+
+pub fn Answers.check(self) -> Text {
+  decided = @season.series.count(series => series.is_over())
+  state = @champion().map(team => "Champions: {team}")
+    else "{@survivors().size} of {@season.team_count} teams are still in"
+  "The results are valid. {decided} of {@season.series.size} series decided. {state}.\n"
+}
+
+pub fn Answers.opponents(self, team: Int) -> Text {
+  if @defeat(team) is some(ending) { return "{ending}.\n" }
+  if @champion() == names[team] { return "{names[team]} are the champions.\n" }
+  "{names[team]}\n" + @road(team).map(((title, rivals)) => "  {title}: {rivals}\n").join("")
+}
+
+pub fn Answers.all_opponents(self) -> Text { @survivors().map(team => @opponents(team)).join("\n") }
+
+pub fn Answers.meet(self, a: Int, b: Int) -> Text {
+  both = "{names[a]} and {names[b]}"
+  places = @meetings.keys().filter(((_, team, other)) => team == a and other == b)
+  endings = [a, b].filter_map(team => @defeat(team))
+  expect places.size == Int(endings.is_empty())
+
+  (index, _, _) = places.first() else return "{both} can't meet. {endings.join(". ")}.\n"
+  heading = @season.heading(index)
+  teams = @season.teams_in(index) else return "{both} could meet in one series: {heading}.\n"
+  "{both} meet now: {heading}. {standing(@season.series[index].wins, teams)}\n"
+}
+
+pub fn Answers.tonight(self, only_elimination: Bool) -> Text {
+  if @champion() is some(team) { return "No games are left. {team} are the champions.\n" }
+
+  var previews = List<Text>()
+  for (index, teams) in @season.open_series() {
+    wins = @season.series[index].wins
+    var text = "{@season.heading(index)}: {names[teams.top]} v {names[teams.bottom]}"
+    text.add(", game {wins.top + wins.bottom + 1}.")
+    text.add(if wins.top + wins.bottom == 0 { "\n" } else { " {standing(wins, teams)}\n" })
+
+    pairs = [(teams.top, teams.bottom), (teams.bottom, teams.top)]
+    at_risk = pairs.filter_map(((team, other)) => {
+      if @after(other, team).0.series[index].is_over() { names[team] } else { none }
+    })
+
+    if at_risk.is_empty() and only_elimination { continue }
+    if not at_risk.is_empty() {
+      text.add("  Elimination game for {at_risk.join(" and ")}.\n")
+    }
+
+    for (winner, loser) in pairs {
+      text.add("  If {names[winner]} win: {@outcome(winner, loser).join("\n    ")}\n")
+    }
+
+    previews.push(text)
+  }
+
+  if previews.is_empty() { "There are no elimination games.\n" } else { previews.join("\n") }
+}
+
+pub fn Answers.record(self, winner: Int, loser: Int) -> Text {
+  (later, index) = @after(winner, loser)
+  wins = later.series[index].wins
+  game = "game {wins.top + wins.bottom} ({@season.title(index)})"
+  sentences = @outcome(winner, loser).join("\n")
+  "Recorded: {names[winner]} beat {names[loser]} in {game}.\n{sentences}\n"
+}
+
+// Returns the playoffs once this game has been played, and the series that it's in.
+fn Answers.after(self, winner: Int, loser: Int) -> (Model, Int) {
+  var later = copy @season
+  index = later.play(winner, loser) else panic("the two teams are playing")
+  (later, index)
+}
+
+fn Answers.outcome(self, winner: Int, loser: Int) -> List<Text> {
+  (later, index) = @after(winner, loser)
+  series = later.series[index]
+  teams = later.teams_in(index) else panic("the series has begun")
+  if not series.is_over() { return [standing(series.wins, teams)] }
+
+  name = names[winner]
+  onward = @road(winner).get(1).map(((title, rivals)) => "{name} go on to play {rivals} ({title}).")
+  [
+    "{name} take the series {tally(series.wins)}, and {names[loser]} are out.",
+    onward else "{name} are the champions.",
+  ]
+}
