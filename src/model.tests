@@ -14,11 +14,11 @@ type Layout = bare | empty | own_lines | windows
 // A series that has a name can stand by itself, ahead of the one that it leads to.
 type Placement = unnamed | nested | separate
 
-table Byes | count: Int | before: Str | after: Str {
-  no_bye   | 0          | ""          | ""
-  below    | 1          | "["         | ", bye]"
-  above    | 1          | "[bye, "    | "]"
-  two      | 2          | "[[bye, "   | "], BYE]"
+pub table Byes | count: Int | before: Str | after: Str {
+  no_bye       | 0          | ""          | ""
+  below        | 1          | "["         | ", bye]"
+  above        | 1          | "[bye, "    | "]"
+  two          | 2          | "[[bye, "   | "], BYE]"
 }
 
 // One more series, which joins two neighbors among those not yet joined.

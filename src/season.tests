@@ -2,6 +2,7 @@
 import ./answers { Answers }
 import ./drawing
 import ./model { Model, Plan, Position, names }
+import ./picture
 import ./recording { GameResult }
 import ./report { Refusal }
 import ./results
@@ -27,7 +28,7 @@ fn expect_same_answers(season: Model) {
     }
   }
 
-  expect drawing.draw(playoffs).lines().size == 2 * season.team_count - 1
+  picture.expect_drawing_of(season, drawing.draw(playoffs))
 }
 
 fn take_step(edit season: Model, step: Step) {
