@@ -43,3 +43,36 @@ test "a game is refused if it's too early, or isn't the next one" {
     == "the next game of A v B is game 2, not game 1"
   expect refusal(text, GameResult { winner: "A", loser: "B", number: 2 }) == "not refused"
 }
+
+table Gap | text: Str {
+  nothing | ""
+  spaces  | " \t\u{a0}"
+  line    | "\n"
+  windows | "\r\n"
+  back    | "\r"
+  comment | "# B, \"B) \r B\n"
+}
+
+test "a result can be added however the series is spaced" (
+  gaps: [(Gap, Gap); 8],
+  has_last_comma: Bool,
+  is_started: Bool,
+) {
+  started = ["(", "1-0", ",", "\"#1\"", if has_last_comma { "," } else { "" }, ")"]
+  written: List<Str> = if is_started {
+    copy started
+  } else if has_last_comma {
+    ["(", ")"]
+  } else {
+    []
+  }
+
+  var text = ""
+  for at, part in ["[\"#1\", B]", "best of 7"] + written {
+    text.add("{part}{gaps[at].0.text}{gaps[at].1.text}")
+  }
+
+  updated = record(text, GameResult { winner: "B", loser: "#1" }).text
+  :series(series) = results.load(updated) else panic("the file is one series")
+  expect (series.score.top, series.score.bottom) == (if is_started { 2 } else { 0 }, 1)
+}
