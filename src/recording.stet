@@ -6,7 +6,7 @@ import ./proofreading { adds_one_win, comments }
 import ./report { Refusal }
 import ./results
 import ./score { Side }
-import ./tonight
+import ./tonight { Game }
 import ./words
 
 // The names are as they were typed. If there's a game number, it has to be the next one.
@@ -51,6 +51,9 @@ pub fn record(text: Str, played: GameResult) -> Recorded {
   game = games.first_where(open => open.has_team(winner) and open.has_team(loser))
     else fail not_playing(playoffs, winner, loser)
 
+  // A team has one game at most, so no other game could have had the number that was given.
+  proof has_one_game(games, winner)
+
   number = game.series.score.games_played() + 1
   if played.number is some(given) and given != number {
     fail Refusal {
@@ -69,6 +72,13 @@ pub fn record(text: Str, played: GameResult) -> Recorded {
   sentences = report.outcome(game, side).join("\n")
   headline = "Recorded: {winner} beat {loser} in game {number} ({game.series.title})."
   Recorded { text: updated, announcement: "{headline}\n{sentences}\n" }
+}
+
+proof fn has_one_game(games: [Game], team: Str) {
+  require games.count(game => game.has_team(team)) <= 1
+  claim every i in 0..games.size {
+    every j in 0..i { not (games[i].has_team(team) and games[j].has_team(team)) }
+  }
 }
 
 fn not_playing(playoffs: Bracket, a: Str, b: Str) -> Refusal {
