@@ -120,7 +120,7 @@ pub fn Bracket.teams(self) -> List<Text> {
 // Returns the team that has come through, if one has.
 pub fn Bracket.winner(self) -> Str? {
   claim (result is not none) == is_settled(self)
-  claim if result is some(team) { has_advanced(self, team) }
+  claim if result is some(team) { has_advanced(self, team) and survives(self, team) }
 
   match self {
     :team(name) => name

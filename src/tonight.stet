@@ -89,6 +89,7 @@ pub fn games(playoffs: Bracket, next: NextSeries? = none) -> List<Game> {
     :team(_) => []
     :bye(inner) => games(inner, next)
     :series(series) => {
+      // A series can't get a game from two of these three places.
       prove every other: Series {
         Int(series == other)
             + Int(has_series(series.top, other))
@@ -101,18 +102,6 @@ pub fn games(playoffs: Bracket, next: NextSeries? = none) -> List<Game> {
       earlier = games(series.top, NextSeries { series, against: :bottom })
         + games(series.bottom, NextSeries { series, against: :top })
       (some(top), some(bottom)) = (series.top.winner(), series.bottom.winner()) else return earlier
-      prove every team: Text {
-        if team == top { survives(series.top, team) }
-      } by {
-        bracket.only_the_winner_survives(series.top, top, team)
-      }
-
-      prove every team: Text {
-        if team == bottom { survives(series.bottom, team) }
-      } by {
-        bracket.only_the_winner_survives(series.bottom, bottom, team)
-      }
-
       if series.score.winner() is none { [Game { series, top, bottom, next }] } else { [] }
     }
   }
