@@ -28,8 +28,7 @@ pub fn record(text: Str, played: GameResult) -> Recorded {
   claim if results.load(text) returns playoffs
       and report.two_teams_named(playoffs, played.winner, played.loser) returns (winner, loser) {
     succeeds == any game in tonight.games(playoffs) {
-      game.has_team(winner)
-        and game.has_team(loser)
+      ((game.top, game.bottom) == (winner, loser) or (game.top, game.bottom) == (loser, winner))
         and (played.number is none or played.number == game.series.score.games_played() + 1)
     }
   } else {
@@ -75,7 +74,7 @@ pub fn record(text: Str, played: GameResult) -> Recorded {
 }
 
 proof fn has_one_game(games: [Game], team: Str) {
-  require games.count(game => game.has_team(team)) <= 1
+  require games.count(game => game.top == team or game.bottom == team) <= 1
   claim every i in 0..games.size {
     every j in 0..i { not (games[i].has_team(team) and games[j].has_team(team)) }
   }

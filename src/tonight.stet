@@ -82,7 +82,7 @@ pub fn games(playoffs: Bracket, next: NextSeries? = none) -> List<Game> {
   // The playoffs never get stuck, nobody has two games, and nobody plays after going out.
   claim result.is_empty() == is_settled(playoffs)
   claim every team: Text {
-    result.count(game => game.has_team(team)) <= Int(survives(playoffs, team))
+    result.count(game => game.top == team or game.bottom == team) <= Int(survives(playoffs, team))
   }
 
   match playoffs {
