@@ -26,6 +26,7 @@
 - Teams and series share one set of names, and each has one place in the bracket. Accents count.
 - A name can't hold a double quote or a control character. It needs quotes if it's `bye`, or looks
   like a score.
+- A series can be written as `(0-0)` before its teams are known, since that's no result.
 - A series with no name is called Final or Round N. Rounds are lined up from the final, and a bye
   takes up a round.
 - A team can be paired directly with a later series, with no `bye` written.

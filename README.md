@@ -100,23 +100,65 @@ line or a file that can't be read or saved, and with 3 if its output was lost.
 
 ## What's proved, and what's tested
 
-These are proved for every bracket, once it has been read:
+### Proved
 
-- A series has a winner exactly when one side has won a majority of its scheduled games, and its
-  score takes no result after that. A team advances only by such wins, or by a bye.
-- A series has no results until both its teams are known.
-- A surviving team's possible opponents are all the other survivors, each in exactly one series, and
-  never an eliminated team. Two survivors have exactly one series in which they could meet.
-- A side faces elimination exactly when one more loss would give the other side a majority.
-- There are as many games tonight as there are series under way, and each is between the two teams
-  that have reached an undecided series.
-- The text that `record` makes is the old text with something inserted in one place. No other
-  command changes a file.
+The proofs begin once a file has been parsed into pairs and results, and end before an answer is put
+into words. They hold for every bracket, in any run that doesn't crash.
 
-These are checked on every run: no team is on both sides of a series, and the text that `record` is
-about to save is a valid file.
+**Results**
 
-The rest is only tested: reading the notation and crediting each result to the right team, what
-`record` inserts and where, which series a winner goes on to, the drawing, and the wording of every
-answer. The tests compare generated playoffs with a model that tries every possible future, and
-cover damaged files, several people recording at once, and a crash or a disk fault during a save.
+- A parsed file is accepted exactly when all its results are allowed. None comes after its series is
+  decided or, apart from `0-0`, before both teams are known. Each names one of the two teams, or is
+  an opening score that the series could reach.
+- The bracket has the file's teams, byes, series names and lengths. Each side's wins are its part of
+  the opening score, and the games written for its team. No result is passed over or counted twice.
+- A series has a winner exactly when one side has won a majority of its scheduled games. A team
+  advances only by such wins, or by a bye.
+
+**Who can meet**
+
+- A surviving team's possible opponents are all the other survivors, each listed once, and never an
+  eliminated team. Its series are listed soonest first.
+- Two survivors have exactly one series in which they could meet, and that's the one that is found.
+- For a team that's out, the series that is found is one that it reached and lost.
+
+**Tonight**
+
+- Each series under way has exactly one game, between the two teams that reached it, and there are
+  no other games. No team has two, or has one after it's out.
+- A game's winner goes on to the very next series, past any byes, and only the final leads nowhere.
+  The teams that are left on the other side of that series are all still in.
+- A team is at risk exactly when losing the game would put it out. The elimination games are exactly
+  those with a team at risk.
+
+**Recording**
+
+- In a valid file, a result is taken exactly when its two teams have a game tonight, and any
+  `--game` is that game's number.
+- What's saved is the file's own text with something inserted in one place. What that is, and where
+  it goes, is checked on every run, and not proved.
+- No other command changes a file.
+
+### Checked on every run
+
+If one of these fails, which would be a bug, the program crashes and leaves the file as it was.
+
+- Before `record` saves, it parses the new text. That has to be a valid file with the same teams,
+  series, results and comments, and one more result: a win for the winner, at the end of its series
+  with the loser. It's proved that nothing is saved without this check. The check itself is tested,
+  on right and wrong edits.
+- No team is on both sides of a series, and no result could stand for both its teams.
+
+### Only tested
+
+- Parsing the notation. That includes telling a score from a name, and whether two spellings are the
+  same name, which the proofs above take as given.
+- The layout of what `record` inserts, and that it passes its own check.
+- The titles Final and Round N, the counts that `check` prints, and the drawing.
+- Passing the command line to the proved functions, and putting their answers into words.
+
+The tests play generated playoffs of one to eight teams, with byes, unnamed series and results
+already in the file, against a model that tries every possible future. After each game they compare
+the whole file and every answer, and read the drawing back by following its lines. They also cover
+odd spacing, damaged files, several people recording at once, a crash or a disk fault during a save,
+and very wide and very deep brackets.
