@@ -31,6 +31,20 @@ test "a mistake in the file is located, and exits with 1" with scenarios {
   })
 }
 
+test "a comment that would hide the lines after it is a mistake" with scenarios {
+  with_example(() => {
+    message = "a comment has to end with LF or CR LF, and this is another kind of line break\n"
+    write_file("p", "East = [A, B] best of 3 (A, A) # swept\rFinal = [East, C] best of 3\r")
+    expect run_command("check p") == CommandResult { exit_code: 1, stderr: "p:1:39: {message}" }
+
+    pasted = "[A, B] best of 3 (\nA # overtime\u{2028}A\n)\n"
+    write_file("p", pasted)
+    expect run_command("record p B A")
+      == CommandResult { exit_code: 1, stderr: "p:2:13: {message}" }
+    expect read_file("p") == pasted
+  })
+}
+
 test "a file that can't be read, or a wrong command line, exits with 2" with scenarios {
   with_example(() => {
     expect run_command("check x")
