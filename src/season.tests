@@ -62,6 +62,39 @@ test "whole playoffs agree with the model" (plan: Plan, steps: List<Step>) {
   expect report.summary(results.load(season.file())).contains("Champions: ")
 }
 
+// Unicode's line breaks. Some editor shows each of these as the end of a line.
+table LineEnd | text: Str  | must_work: Bool {
+  unix        | "\n"       | true
+  windows     | "\r\n"     | true
+  old_mac     | "\r"       | false
+  vertical    | "\u{b}"    | false
+  page        | "\u{c}"    | false
+  next_line   | "\u{85}"   | false
+  line        | "\u{2028}" | false
+  paragraph   | "\u{2029}" | false
+}
+
+test "however a file's lines end, it means the same or is refused" (
+  plan: Plan,
+  usual: LineEnd,
+  exceptions: List<(Position, LineEnd)>,
+) {
+  file = Model.of(plan).file()
+  lines = file.lines()
+  var ends = List.filled(lines.size, usual)
+  for (position, end) in exceptions.first_items(3) { ends[position % lines.size] = end }
+
+  var rewritten = ""
+  for at, line in lines { rewritten.add("{line}{ends[at].text}") }
+
+  playoffs = results.load(rewritten) catch _ {
+    expect ends.any(end => not end.must_work)
+    return
+  }
+
+  expect playoffs == results.load(file)
+}
+
 const example: [u8] = embed "../examples/playoffs.txt"
 
 table Damage | text: Str {
