@@ -33,6 +33,8 @@
 - A bracket can have at most 1,000 rounds. The spec gives no limit, but a deeper one could overflow
   the stack. There's no limit on teams or games.
 - The file is UTF-8. A byte-order mark and CR LF line endings are accepted and kept.
+- Only LF or CR LF ends a comment. If text follows another kind of line break in one, such as a lone
+  CR or a word processor's line separator, the file is refused, since that text may be a result.
 - If the `)` after a series' results begins its line, `record` puts the result on a new line above
   it. Otherwise it goes right after the last result.
 - Without `--game`, recording the same result twice counts as two games, if the series has room.

@@ -30,6 +30,13 @@ test "comments and line breaks can go between any two parts" {
   expect parse(text).outline() == "F<A|B>7:A;B;A"
 }
 
+test "another kind of line break can come at the end of a comment, but not inside it" {
+  expect mistake_in("[A, B] best of 7 # B" + each("\r", "\r\r\n(A)", "\u{2028} \n(A)"))
+    == "no mistake"
+  expect mistake_in("[A, B] best of 7 # B, \"B) \r B\n")
+    == "27: a comment has to end with LF or CR LF, and this is another kind of line break"
+}
+
 test "mistakes in the punctuation" {
   expect mistake_in("# nothing")
     == "10: expected a series, such as [Celtics, Heat] best of 7, but the file ends here"

@@ -50,7 +50,7 @@ table Gap | text: Str {
   line    | "\n"
   windows | "\r\n"
   back    | "\r"
-  comment | "# B, \"B) \r B\n"
+  comment | "# B, \"B) B \r \n"
 }
 
 test "a result can be added however the series is spaced" (

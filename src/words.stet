@@ -22,8 +22,25 @@ pub fn skip_blanks(edit input: Scanner) -> ignorable Bool {
   loop {
     _ = input.eat_chars_while(c => c.is_space())
     if not input.eat("#") { return input.text_since(start).has('\n') }
-    _ = input.eat_until('\n')
+    skip_comment(edit input)
   }
+}
+
+// Editors disagree on whether the other line breaks end a line, so the text after one could be
+// either more comment or a result. Taking it for the wrong one would give a wrong answer.
+fn skip_comment(edit input: Scanner) {
+  _ = input.eat_chars_while(c => not is_line_break(c))
+  at = input.offset()
+  if not unicode.trim(input.eat_until('\n')).is_empty() {
+    fail Mistake {
+      at,
+      message: "a comment has to end with LF or CR LF, and this is another kind of line break",
+    }
+  }
+}
+
+fn is_line_break(c: Char) -> Bool {
+  c is '\n' | '\r' | '\u{b}' | '\u{c}' | '\u{85}' | '\u{2028}' | '\u{2029}'
 }
 
 // Consumes `mark` if it's the next thing after any blanks.
