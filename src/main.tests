@@ -31,6 +31,14 @@ test "a mistake in the file is located, and exits with 1" with scenarios {
   })
 }
 
+test "a byte-order mark doesn't count as a column" with scenarios {
+  with_example(() => {
+    write_file("p", "\u{feff}[A, B] best of 3 (C)")
+    expect run_command(each("check p", "record p A B")).stderr
+      == "p:1:19: this series is between A and B, so C can't win a game\n"
+  })
+}
+
 test "a comment that would hide the lines after it is a mistake" with scenarios {
   with_example(() => {
     message = "a comment has to end with LF or CR LF, and this is another kind of line break\n"
