@@ -39,6 +39,20 @@ test "a byte-order mark doesn't count as a column" with scenarios {
   })
 }
 
+test "any piece of the example reads the same when it's saved as Windows would" (
+  from: u16,
+  size: u16,
+) with scenarios {
+  piece = example[Int(from) % example.size..].first_items(Int(size))
+  command = each("check p", "record p Celtics Knicks")
+  with_example(() => {
+    write_file("p", piece)
+    plain = run_command(command)
+    write_file("p", concat(["\u{feff}", piece.replace("\n", "\r\n")]))
+    expect run_command(command) == plain
+  })
+}
+
 test "a comment that would hide the lines after it is a mistake" with scenarios {
   with_example(() => {
     message = "a comment has to end with LF or CR LF, and this is another kind of line break\n"
