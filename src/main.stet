@@ -1,10 +1,10 @@
 // The command line. Only this module reads or writes anything.
 import cli
 import io
-import scan
 import system
 import ./bracket { Bracket }
 import ./drawing
+import ./notation
 import ./recording { GameResult }
 import ./report { Refusal }
 import ./results
@@ -40,7 +40,7 @@ claim never uses record except [run]
 data InvalidFile { message: Text }
 
 fn locate(mistake: Mistake, file: cli.File, text: Str) -> InvalidFile {
-  place = scan.position(text, mistake.at)
+  place = notation.position(text, mistake.at)
   InvalidFile { message: "{file.text()}:{place.line}:{place.column}: {mistake.message}" }
 }
 

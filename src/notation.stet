@@ -12,6 +12,8 @@ import ./words { Mistake, Phrase, eat_mark, read_phrase, skip_blanks }
 // Everything that walks a bracket recurses once for each round, so the stack needs a limit.
 pub const max_rounds = 1000
 
+const byte_order_mark = "\u{feff}"
+
 pub type Entry = team(Text) | bye(Entry) | series(Pairing)
 
 pub data Pairing {
@@ -48,8 +50,14 @@ type Parser {
 // Returns the final, which is the last series in the file.
 pub fn parse(text: Str) -> Entry {
   var parser = Parser { input: scan.new(text) }
-  _ = parser.input.eat("\u{feff}")
+  _ = parser.input.eat(byte_order_mark)
   parser.file()
+}
+
+// Returns the line and column of an offset as an editor would, which hides a byte-order mark.
+pub fn position(text: Str, at: Size) -> scan.Position {
+  before = text[..at].trim_prefix(byte_order_mark)
+  scan.position(before, before.size)
 }
 
 fn Parser.file(edit self) -> Entry {
@@ -164,7 +172,7 @@ fn Parser.add_name(edit self, name: Phrase) {
 
   key = words.key(name.text)
   if @names.get(key) is some(first) {
-    line = scan.position(@input.text, first).line
+    line = position(@input.text, first).line
     fail Mistake {
       at: name.start,
       message: "{name.text} already has a place in the bracket, on line {line}",
