@@ -143,6 +143,9 @@ pub fn elimination_games(playoffs: Bracket) -> List<Game> {
     )
   }
 
+  // Each is one of tonight's games, with the same teams and the same series to go on to.
+  claim every game in result { games(playoffs).has(game) }
+
   games(playoffs).filter(game => game.is_elimination())
 }
 
