@@ -10,6 +10,16 @@
   whoever has it moves on.
 - **Does anyone get a second chance?** The spec's "exactly one series" rules out reseeding, losers'
   brackets and third-place games, so a file is one fixed knockout with one final.
+- **Should the final have to be marked?** It's whichever series comes last. So a file that's cut off
+  after its first named series is valid, and that series' winner is called the champions.
+- **Should a series score name a team?** It goes by position in the pair. So a score that's written
+  leader first, or one game's score, can be misread with no warning. And if an earlier round's
+  winner is corrected, the new team inherits the score.
+- **Should `record` require `--game`?** Without it, recording the same result twice counts as two
+  games, if the series has room.
+- **Should names that look alike match?** `Karşıyaka` and `KARŞIYAKA` are two names, and so are
+  `Heat` with and without a pasted zero-width space. Matching the first would make `ı` and `i` one
+  letter.
 
 ## Rules that must always hold
 
@@ -22,7 +32,8 @@
 
 ## Other rules that a user would notice
 
-- Every command refuses a file that has a mistake in it, `record` included.
+- Every command refuses a file that has a mistake in it, `record` included. Mistakes in the notation
+  are reported before wrong results, so the one that's shown may not be the first in the file.
 - Teams and series share one set of names, and each has one place in the bracket. Accents count.
 - A name can't hold a double quote or a control character. It needs quotes if it's `bye`, or looks
   like a score.
@@ -37,6 +48,6 @@
   CR or a word processor's line separator, the file is refused, since that text may be a result.
 - If the `)` after a series' results begins its line, `record` puts the result on a new line above
   it. Otherwise it goes right after the last result.
-- Without `--game`, recording the same result twice counts as two games, if the series has room.
+- `record` replaces the file. A symbolic link to it still works, but a hard link keeps the old text.
 - Asking about an eliminated team isn't an error: the answer says how it went out.
 - A wrong result is corrected by editing the file.

@@ -39,14 +39,15 @@ Finals = [East, West] best of 7
   (1-2, B)` has B leading 3-1.
 - `#` starts a comment.
 - Case doesn't matter in a name, and nor do extra spaces around its words. The words themselves do:
-  `trail   blazers` is `Trail Blazers`, but `TrailBlazers` is another name.
+  `trail   blazers` is `Trail Blazers`, but `TrailBlazers` is another name. The Turkish `ı` and `İ`
+  don't match `I` and `i`.
 - Put a name in double quotes if it has any of `[ ] ( ) , = #`, as in `"Miami (OH)"`.
 
 ## Commands
 
 | Command | What it does |
 |-|-|
-| `bracket check FILE` | Checks the file, and gives the line and column of its first mistake |
+| `bracket check FILE` | Checks the file, and gives the line and column of one mistake at a time |
 | `bracket draw FILE` | Draws the bracket |
 | `bracket opponents FILE [TEAM]` | Lists who a team, or each surviving team, could play in each series |
 | `bracket meet FILE TEAM OTHER` | Names the one series in which two teams could meet |
@@ -96,7 +97,8 @@ Celtics go on to play Thunder, Nuggets or Trail Blazers (Finals).
 ```
 
 It exits with 1 for a mistake in the file or a request that's refused, with 2 for a wrong command
-line or a file that can't be read or saved, and with 3 if its output was lost.
+line or a file that can't be read or saved, and with 3 if its output was lost. After a 3 from
+`record`, the result has been saved.
 
 ## What's proved, and what's tested
 
@@ -151,8 +153,10 @@ If one of these fails, which would be a bug, the program crashes and leaves the 
 
 ### Only tested
 
-- Parsing the notation. That includes telling a score from a name, and whether two spellings are the
-  same name, which the proofs above take as given.
+- Parsing the notation, which the proofs above take as given. That includes where a comment ends,
+  which series a name stands for, telling a score from a name, and whether two spellings are the
+  same name.
+- What a win would decide: the "If … win" lines of `tonight`, and what `record` announces.
 - The layout of what `record` inserts, and that it passes its own check.
 - The titles Final and Round N, the counts that `check` prints, and the drawing.
 - Passing the command line to the proved functions, and putting their answers into words.
@@ -160,5 +164,5 @@ If one of these fails, which would be a bug, the program crashes and leaves the 
 The tests play generated playoffs of one to eight teams, with byes, unnamed series and results
 already in the file, against a model that tries every possible future. After each game they compare
 the whole file and every answer, and read the drawing back by following its lines. They also cover
-odd spacing, damaged files, several people recording at once, a crash or a disk fault during a save,
-and very wide and very deep brackets.
+odd spacing, every kind of line ending, damaged files, several people recording at once, a crash or
+a disk fault during a save, and very wide and very deep brackets.
