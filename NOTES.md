@@ -2,24 +2,14 @@
 
 ## Open questions about the spec
 
-- **Which game is tonight's?** The file has no dates, so it's taken to be the next game of each
-  series that has both its teams and isn't over.
-- **Can a series have an even length?** It could end level, with no majority and no game left, so an
-  even length is refused.
-- **Is a bye an exception to the majority rule?** It's taken to be one: a bye has no games, and
-  whoever has it moves on.
-- **Does anyone get a second chance?** The spec's "exactly one series" rules out reseeding, losers'
-  brackets and third-place games, so a file is one fixed knockout with one final.
-- **Should the final have to be marked?** It's whichever series comes last. So a file that's cut off
-  after its first named series is valid, and that series' winner is called the champions.
-- **Should a series score name a team?** It goes by position in the pair. So a score that's written
-  leader first, or one game's score, can be misread with no warning. And if an earlier round's
-  winner is corrected, the new team inherits the score.
-- **Should `record` require `--game`?** Without it, recording the same result twice counts as two
-  games, if the series has room.
-- **Should names that look alike match?** `Karşıyaka` and `KARŞIYAKA` are two names, and so are
-  `Heat` with and without a pasted zero-width space. Matching the first would make `ı` and `i` one
-  letter.
+- **With `--date` and `--elimination`, where does that day's other game go?** `--elimination`
+  "filters only the previews", so it's taken to leave `Awaiting results or dates:` as it is. A game
+  whose preview is filtered out isn't shown at all.
+- **What's the schedule of the champions?** They aren't eliminated or unknown, so they get
+  `No games are scheduled.`, and not the answer that `opponents` gives.
+- **Does the date of a game that was never needed still have to be in order?** It's taken that it
+  does: it has to follow its own series' earlier dates, and the series that lead to it. It just
+  doesn't hold up a later round.
 
 ## Rules that must always hold
 
@@ -28,16 +18,37 @@
 3. An eliminated team never appears as a possible opponent.
 4. Two surviving teams have exactly one series in which they could meet.
 5. A game is called an elimination game exactly when losing it would put a team out.
-6. Recording a result adds that one result, and changes nothing else that the researchers wrote.
+6. Recording a result adds that one result, and keeps the file valid. It changes nothing else that
+   the researchers wrote, including dates, hosts and comments, and valid ones never get it refused.
+7. However the playoffs go, no team has two games dated the same day.
+8. The schedule has every dated game that can still be played, no other dated game, and no
+   eliminated team.
+9. A game is "if necessary" exactly when its series could end first.
+10. No answer depends on the clock.
 
 ## Other rules that a user would notice
 
 - Every command refuses a file that has a mistake in it, `record` included. Mistakes in the notation
-  are reported before wrong results, so the one that's shown may not be the first in the file.
-- Teams and series share one set of names, and each has one place in the bracket. Accents count.
+  are reported before wrong results, hosts or days, so the one that's shown may not be the first in
+  the file.
+- A file is one fixed knockout, with no reseeding, losers' bracket or third-place game. Its last
+  series is the final, even if the file was cut off there.
+- A series' length is odd. A bye has no games.
+- A series score goes by position in the pair, so it passes to the new team if an earlier round's
+  winner is corrected.
+- Without `--game`, recording the same result twice counts as two games, if the series has room.
+- Teams and series share one set of names, and each has one place in the bracket. Accents count,
+  and names that only look alike, such as `Heat` with and without a zero-width space, are distinct.
 - A name can't hold a double quote or a control character. It needs quotes if it's `bye`, or looks
   like a score.
 - A series can be written as `(0-0)` before its teams are known, since that's no result.
+- `on` and `home` begin dates and hosts only when a `(` comes next. Anywhere else they're names.
+- `on ()` is allowed, and a `?` counts toward "more dates than games". A `?` takes no time.
+- A time has two digits for its hour, from 00:00 to 23:59. There are no time zones.
+- Dates and runs aren't written in quotes. Runs, like scores, may have en dashes. Dates may not.
+- A host can be named as soon as it has reached the series, even if its opponent isn't known.
+- A series is under way once both its teams are known, even at 0-0. `tonight --date` can't preview
+  any other, so such a series' game on that day is listed as awaiting results.
 - A series with no name is called Final or Round N. Rounds are lined up from the final, and a bye
   takes up a round.
 - A team can be paired directly with a later series, with no `bye` written.
