@@ -1,4 +1,6 @@
 // A knockout bracket: who has advanced, and who is still in. A team is identified by its name.
+import time { Date }
+import ./calendar { GameDate, are_in_order }
 import ./score { Score, Side, has_majority }
 
 // A bracket, or the part of one that sends a single team on to the next round.
@@ -9,11 +11,14 @@ pub type Series {
   pub readonly top: Bracket,
   pub readonly bottom: Bracket,
   pub readonly score: Score,
+  pub readonly dates: List<GameDate?>,  // These count from game 1, and may stop short.
 }
   // No team is on both sides.
   claim every team: Text { not (is_entered(@top, team) and is_entered(@bottom, team)) }
   // No game is played until both teams are known.
   claim @score.top + @score.bottom == 0 or (is_settled(@top) and is_settled(@bottom))
+  // Each game is on a later day than any that could come before it.
+  claim are_in_order(@dates) and all_follow(@dates, @top) and all_follow(@dates, @bottom)
 
 pub spec fn is_entered(bracket: Bracket, team: Str) -> Bool {
   match bracket {
@@ -74,6 +79,25 @@ pub spec fn is_settled(bracket: Bracket) -> Bool {
   }
 }
 
+// Every dated game that has been played, or still could be, is on an earlier day.
+pub spec fn is_over_before(bracket: Bracket, day: Date) -> Bool {
+  match bracket {
+    :team(_) => true
+    :bye(inner) => is_over_before(inner, day)
+    :series(series) => is_over_before(series.top, day)
+      and is_over_before(series.bottom, day)
+      and every at, date in series.dates {
+        if at < series.score.most_games() and date is some(known) { known.day < day }
+      }
+  }
+}
+
+pub spec fn all_follow(dates: [GameDate?], earlier: Bracket) -> Bool {
+  every date in dates {
+    if date is some(known) { is_over_before(earlier, known.day) }
+  }
+}
+
 pub data PlayedTooEarly {}
 
 pub fn Series.new(
@@ -81,8 +105,10 @@ pub fn Series.new(
   take top: Bracket,
   take bottom: Bracket,
   score: Score,
+  take dates: List<GameDate?> = [],
 ) -> Series {
   require not shares_a_team(top, bottom)
+  proved require are_in_order(dates) and all_follow(dates, top) and all_follow(dates, bottom)
   claim fails
     == (score.top + score.bottom > 0 and not (is_settled(old top) and is_settled(old bottom)))
 
@@ -90,7 +116,7 @@ pub fn Series.new(
     fail PlayedTooEarly {}
   }
 
-  Series { title, top, bottom, score }
+  Series { title, top, bottom, score, dates }
 }
 
 fn shares_a_team(top: Bracket, bottom: Bracket) -> Bool {
@@ -147,6 +173,38 @@ pub fn Bracket.survivors(self) -> List<Text> {
       none => series.top.survivors() + series.bottom.survivors()
     }
   }
+}
+
+// A game that has a date, as a message would name it.
+pub data DatedGame { day: Date, title: Text, number: Int }
+
+// Returns the latest dated game that has been played, or still could be.
+pub fn Bracket.last_dated_game(self) -> DatedGame? {
+  claim every day: Date { is_over_before(self, day) == is_before(result, day) }
+
+  match self {
+    :team(_) => none
+    :bye(inner) => inner.last_dated_game()
+    :series(series) => {
+      // A series' own games come after all those that lead to it.
+      dates = series.dates.first_items(series.score.most_games())
+      for at, date in reverse dates {
+        if date is some(known) {
+          return DatedGame { day: known.day, title: series.title, number: at + 1 }
+        }
+      }
+
+      later_of(series.top.last_dated_game(), series.bottom.last_dated_game())
+    }
+  }
+}
+
+pub spec fn is_before(game: DatedGame?, day: Date) -> Bool {
+  if game is some(dated) { dated.day < day } else { true }
+}
+
+pub fn later_of(take a: DatedGame?, take b: DatedGame?) -> DatedGame? {
+  if a is some(first) and b is some(second) and second.day > first.day { b } else { a else b }
 }
 
 proof fn only_entrants_are_eliminated(bracket: Bracket, team: Str) {

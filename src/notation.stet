@@ -1,13 +1,17 @@
 // Parses a playoff file into a tree of pairings. The results are kept as they were written.
 //
 //     file    = series+
-//     series  = (name "=")? "[" entry "," entry "]" (length results?)?
+//     series  = (name "=")? "[" entry "," entry "]" (length dates? results?)?
 //     entry   = series | name | "bye"
+//     dates   = "on" "(" a date or "?" for each game ")"
 //     results = "(" a series score or a game's winner, then more winners ")"
 import scan { Scanner }
 import unicode
+import ./calendar { GameDate }
 import ./score { Length }
-import ./words { Mistake, Phrase, eat_mark, read_phrase, skip_blanks }
+import ./words {
+  Mistake, Phrase, eat_mark, eat_opening, read_phrase, read_phrase_until, skip_blanks,
+}
 
 // Everything that walks a bracket recurses once for each round, so the stack needs a limit.
 pub const max_rounds = 1000
@@ -22,9 +26,13 @@ pub data Pairing {
   bottom: Entry,
   rounds: Int,  // This counts the pairing itself, and the longest chain that leads to it.
   length: Length,
+  dates: List<WrittenDate>,
   results: List<Phrase>,
   next_result: Slot,
 }
+
+// The date is none if it's written as ?.
+pub data WrittenDate { date: GameDate?, at: Size }
 
 // Where in the file another result belongs, and the punctuation that goes around it.
 pub data Slot { at: Size, before: Text = "", after: Text = "" }
@@ -116,14 +124,17 @@ fn Parser.series(edit self, name: Phrase?, depth: Int) -> Entry {
       :bye(entry)
     }
     (some(upper), some(lower)) => {
-      (length, length_end) = @length()
-      (results, next_result) = @results(length_end)
+      length = @length()
+      dates = @dates()
+      (results, next_result) = @results()
+      @refuse_details("a series has its length, dates, hosts and results once each, in that order")
       :series(Pairing {
         name: name?.text,
         top: upper,
         bottom: lower,
         rounds,
         length,
+        dates,
         results,
         next_result,
       })
@@ -182,40 +193,66 @@ fn Parser.add_name(edit self, name: Phrase) {
   @names[key] = name.start
 }
 
-// Returns the length, and the offset at which it ends.
-fn Parser.length(edit self) -> (Length, Size) {
+fn Parser.length(edit self) -> Length {
   missing = Mistake { at: @input.offset(), message: "expected a length, such as best of 7" }
-  phrase = read_phrase(edit @input) else fail missing
+  phrase = read_phrase_until(edit @input, begins_details) else fail missing
   games = phrase.length() else fail missing
-  length = Length.of(games) else fail Mistake {
+  Length.of(games) else fail Mistake {
     at: phrase.start,
     message: "a series needs an odd number of games, so that it can't end level",
   }
-
-  (length, phrase.end)
 }
 
-// Results are separated by commas or by line breaks.
-fn Parser.results(edit self, length_end: Size) -> (List<Phrase>, Slot) {
-  if not eat_mark(edit @input, "(") {
-    return ([], Slot { at: length_end, before: " (", after: ")" })
+// Returns whether a series' dates or hosts come next.
+fn begins_details(input: Scanner) -> Bool {
+  var ahead = input
+  eat_opening(edit ahead, "on")
+}
+
+fn Parser.dates(edit self) -> List<WrittenDate> {
+  if not eat_opening(edit @input, "on") { return [] }
+  (phrases, _) = @list("a date", "the dates")
+  phrases.map(phrase => written_date(phrase))
+}
+
+fn written_date(phrase: Phrase) -> WrittenDate {
+  date = GameDate.parse(phrase.text)
+  if phrase.is_quoted or (date is none and phrase.text != "?") {
+    fail Mistake {
+      at: phrase.start,
+      message: "expected a real date, such as 2027-04-18 or 2027-04-18 19:30, or ? if it's unknown",
+    }
   }
 
-  var results = List<Phrase>(), slot = Slot { at: @input.offset() }, ends_with_comma = false
+  WrittenDate { date, at: phrase.start }
+}
+
+fn Parser.results(edit self) -> (List<Phrase>, Slot) {
+  end = unicode.split_suffix_where(@input.text[..@input.offset()], c => c.is_space()).0.size
+  if not eat_mark(edit @input, "(") { return ([], Slot { at: end, before: " (", after: ")" }) }
+
+  first = Slot { at: @input.offset() }
+  (results, ends_with_comma) = @list("a game's winner", "the results")
+  same_line = results.last().map(last => Slot { at: last.end, before: ", " }) else first
+  own_line = slot_above(@input.text[..@input.offset() - 1], results.last()?.start, ends_with_comma)
+  (results, own_line else same_line)
+}
+
+// Reads phrases that are separated by commas or by line breaks, and the ) after them. Also returns
+// whether the last one has a comma. `item` and `items` are what a message calls them.
+fn Parser.list(edit self, item: Str, items: Str) -> (List<Phrase>, Bool) {
+  var phrases = List<Phrase>(), ends_with_comma = false
   while not eat_mark(edit @input, ")") {
-    written = read_phrase(edit @input) else fail @expected("a game's winner, or )")
-    slot = Slot { at: written.end, before: ", " }
-    results.push(written)
+    phrases.push(read_phrase(edit @input) else fail @expected("{item}, or )"))
 
     is_on_new_line = skip_blanks(edit @input)
     ends_with_comma = @input.eat(",")
     if not (ends_with_comma or is_on_new_line or @input.peek() == ')') {
-      fail @expected("a comma, or ) after the results")
+      fail @expected("a comma, or ) after {items}")
     }
   }
 
-  own_line = slot_above(@input.text[..@input.offset() - 1], results.last()?.start, ends_with_comma)
-  (results, own_line else slot)
+  (phrases, ends_with_comma)
 }
 
 // If a ) begins its line, the next result gets a new line above it. That keeps a comment after the
@@ -236,14 +273,23 @@ fn indent_at(text: Str, at: Size) -> Str {
   unicode.split_prefix_where(text[line_start..], c => c is ' ' | '\t').0
 }
 
-// Looks ahead for a length or results after a bye.
+// Looks ahead for a length, dates, hosts or results after a bye.
 fn Parser.refuse_games(self) {
+  @refuse_details("a bye has no games, so it takes no dates or hosts")
+
   var ahead = @input
   skip_blanks(edit ahead)
   at = ahead.offset()
-  if ahead.eat("(") or read_phrase(edit ahead)?.length() is not none {
+  if ahead.eat("(") or read_phrase_until(edit ahead, begins_details)?.length() is not none {
     fail Mistake { at, message: "a bye has no games, so it takes no length or results" }
   }
+}
+
+// Looks ahead for dates or hosts where there can't be any.
+fn Parser.refuse_details(self, message: Str) {
+  var ahead = @input
+  skip_blanks(edit ahead)
+  if begins_details(ahead) { fail Mistake { at: ahead.offset(), message } }
 }
 
 fn Parser.expected(self, what: Str) -> Mistake {

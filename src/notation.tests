@@ -81,3 +81,45 @@ test "too many rounds are refused, whether they're nested or named" {
   expect parse(chain).rounds() == 1000
   expect mistake_in(chain + "[R1000, bye]") == "1: a bracket can't have more than 1,000 rounds"
 }
+
+// Returns the final's dates, with ? for one that's unknown.
+fn dates_in(text: Str) -> Text {
+  :series(final) = parse(text) else panic("the test's file ends with a series")
+  final.dates.map(written => written.date.map(date => "{date.day}") else "?").join(" ")
+}
+
+test "dates follow the length, and are separated as results are" {
+  expect dates_in(
+    "[A, B] best of 5" + each(
+      " on (2027-04-18 19:30, ?, 2027-04-25)",
+      "\u{a0}ON(2027-04-18 \t 19:30,?,2027-04-25,) (1-0, A)",
+      " # (\n  On # )\n  (\n  2027-04-18 # early\n  ?\r\n  2027-04-25\n)\n(A)",
+    )
+  ) == "2027-04-18 ? 2027-04-25"
+  expect dates_in("[A, B] best of 5 on ()") == ""
+}
+
+test "a team or a series can be named on or home" {
+  name = each("on", "home", "On Time", "home2")
+  expect parse("S = [A, B] best of 1\n{name} = [S, C] best of 1").outline()
+    == "{name}<S<A|B>1:|C>1:"
+  expect parse("S = [A, bye]\n{name} # (\n = [S, C] best of 1").outline() == "{name}<bye<A>|C>1:"
+  expect parse("[A, {name}] best of 3 ({name}\n{name})").outline() == "<A|{name}>3:{name};{name}"
+  expect parse("S = [A, B] best of 1 on (?) {name} = [S, C] best of 1").outline()
+    == "{name}<S<A|B>1:|C>1:"
+}
+
+test "mistakes in dates" {
+  expect mistake_in("[A, B] best of 3 on (?, {each("2027-02-29", "2027-04-18 24:00", "A", `"?"`)})")
+    == "25: expected a real date, such as 2027-04-18 or 2027-04-18 19:30, or ? if it's unknown"
+  expect mistake_in("[A, B] best of 3 on (?,, ?)") == "24: expected a date, or )"
+  expect mistake_in("[A, B] best of 3 on (? (A)") == "24: expected a comma, or ) after the dates"
+  expect mistake_in("[A, B] " + each("on (?)", "best of 3on (?)", "best of 3 on ?", "best of 3 on"))
+    == "7: expected a length, such as best of 7"
+  expect mistake_in("[A, B] best of 3 {each("(A, B)", "on (?)")} on (?)")
+    == "25: a series has its length, dates, hosts and results once each, in that order"
+  expect mistake_in("[A, bye] on (2027-04-18)")
+    == "10: a bye has no games, so it takes no dates or hosts"
+  expect mistake_in("[A, bye] best of 1 on (2027-04-18)")
+    == "10: a bye has no games, so it takes no length or results"
+}

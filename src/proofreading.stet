@@ -38,6 +38,10 @@ fn new_results(before: Entry, after: Entry, playoffs: Bracket) -> List<NewResult
     (:bye(was), :bye(now), :bye(part)) => new_results(was, now, part)
     (:series(was), :series(now), :series(series)) => {
       if was.name != now.name or was.length != now.length { return none }
+      if was.dates.map(each_one => each_one.date) != now.dates.map(each_one => each_one.date) {
+        return none
+      }
+
       if not begins_with(now.results, was.results) { return none }
 
       top = try new_results(was.top, now.top, series.top)

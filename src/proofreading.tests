@@ -47,3 +47,12 @@ test "a comment runs from a # outside quotes to the end of its line" {
   expect comments("# \"one\n[\"#1 Duke\", B] # two # \"\r\nbest of 1#")
     == ["# \"one", "# two # \"\r", "#"]
 }
+
+test "the right result is rejected if a date has changed, but not if it has only moved" {
+  text = "[[A, B] best of 3, C] best of 3 on (2027-04-18 19:30, ?)"
+  updated = text.replace("3, C", "3 (A), C")
+  expect adds_one_win(notation.parse(text), updated, "A", "B")
+
+  (from, to) = each(("-18", "-19"), ("19:30", "19:31"), (" 19:30", ""), (", ?", ""))
+  expect not adds_one_win(notation.parse(text), updated.replace(from, to), "A", "B")
+}

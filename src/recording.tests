@@ -76,3 +76,9 @@ test "a result can be added however the series is spaced" (
   :series(series) = results.load(updated) else panic("the file is one series")
   expect (series.score.top, series.score.bottom) == (if is_started { 2 } else { 0 }, 1)
 }
+
+test "a result goes after the dates" {
+  dates = each(" on (2027-04-18, ?)", " on ()", " # soon\n  on (\n    2027-04-18 # early\n  )")
+  expect after_b_beats_a("[A, B] best of 7{dates}  # ok\n") == "[A, B] best of 7{dates} (B)  # ok\n"
+  expect after_b_beats_a("[A, B] best of 7{dates}\n(A)") == "[A, B] best of 7{dates}\n(A, B)"
+}

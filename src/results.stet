@@ -1,12 +1,15 @@
-// Checks a file's results by playing them in order, which turns its pairings into a bracket.
-import ./bracket { Bracket, Series }
+// Checks a file's dates and results by playing it in order, which turns its pairings into a
+// bracket.
+import ./bracket { Bracket, DatedGame, Series, all_follow, later_of }
+import ./calendar { GameDate, are_in_order }
 import ./notation { Entry, Pairing }
 import ./rulebook { are_allowed, games_in, is_allowed, is_bracket_of, is_valid, wins, wins_in }
 import ./score { Score, Side }
 import ./words { Mistake, Phrase }
 
 pub fn load(text: Str) -> Bracket {
-  // A file is accepted exactly when its results are allowed, and the bracket is the one written.
+  // A file is accepted exactly when all that it says is allowed, and the bracket is the one
+  // written.
   claim if notation.parse(text) returns final {
     if is_valid(final) { succeeds and is_bracket_of(final, result) } else { fails }
   } else {
@@ -35,11 +38,47 @@ fn play_entry(entry: Entry, round: Int, is_final: Bool = false) -> Bracket {
     :series(pairing) => {
       top = play_entry(pairing.top, round - 1)
       bottom = play_entry(pairing.bottom, round - 1)
-      score = play_games(pairing, top.winner(), bottom.winner())
       title = pairing.name else if is_final { "Final" } else { "Round {round}" }
-      :series(Series.new(title, top, bottom, score) catch _ { panic("play_games refuses that") })
+      dates = check_dates(pairing, title, top, bottom)
+      score = play_games(pairing, top.winner(), bottom.winner())
+      :series(Series.new(title, top, bottom, score, dates) catch _ {
+        panic("play_games refuses that")
+      })
     }
   }
+}
+
+fn check_dates(pairing: Pairing, title: Str, top: Bracket, bottom: Bracket) -> List<GameDate?> {
+  spec dates_written = rulebook.dates_of(pairing)
+  claim succeeds
+    == (dates_written.size <= pairing.length
+      and are_in_order(dates_written)
+      and all_follow(dates_written, top)
+      and all_follow(dates_written, bottom))
+  claim if succeeds { result == dates_written }
+
+  dates = pairing.dates.map(written => written.date)
+  if dates.is_empty() { return dates }
+
+  var latest = later_of(top.last_dated_game(), bottom.last_dated_game())
+  for at, written in pairing.dates {
+    if at >= pairing.length {
+      fail Mistake { at: written.at, message: "a best of {pairing.length} has no game {at + 1}" }
+    }
+
+    date = written.date else continue
+    if latest is some(earlier) and date.day <= earlier.day {
+      game = "game {earlier.number} ({earlier.title})"
+      fail Mistake {
+        at: written.at,
+        message: "this has to be a later day than {game}, which is on {earlier.day}",
+      }
+    }
+
+    latest = DatedGame { day: date.day, title, number: at + 1 }
+  }
+
+  dates
 }
 
 fn play_games(pairing: Pairing, top: Str?, bottom: Str?) -> Score {

@@ -46,3 +46,40 @@ test "a series without a name is called by its round" {
   :series(semifinal) = final.top else panic("a series")
   expect final.title == "Final" and semifinal.title == "Round 2"
 }
+
+test "a series has no more dates than games" {
+  expect mistake_in("[A, B] best of 3 on (?, ?, 2027-04-20)") == "no mistake"
+  expect mistake_in("[A, B] best of 3 on (?, ?, ?, {each("?", "2027-04-20")})")
+    == "31: a best of 3 has no game 4"
+}
+
+test "each game is on a later day than its series' earlier ones, even if it's never played" {
+  third = each("2027-04-18 23:00", "2027-04-17", "2026-12-31")
+  expect mistake_in("[A, B] best of 3 on (2027-04-18 12:00, ?, {third})" + each("", " (2-0)"))
+    == "43: this has to be a later day than game 1 (Final), which is on 2027-04-18"
+}
+
+const dated_series = "S = [A, B] best of 3 on (2027-09-19, 2027-09-21, 2027-09-24)"
+
+test "a series comes after each game that could be played on the way to it" {
+  results = each("", "(A)", "(A, B)", "(A, B, A)", "(1-2)")
+  pair = each("[S, C]", "[C, S]", "[[S, bye], C]", "[C, [D, [S, bye]] best of 1 on (?)]")
+  expect mistake_in("{dated_series} {results}\n{pair} best of 3\non (?, 2027-09-24 22:00)")
+    == "8: this has to be a later day than game 3 (S), which is on 2027-09-24"
+  expect mistake_in("{dated_series} {results}\n{pair} best of 3\non (?, 2027-09-25)")
+    == "no mistake"
+}
+
+test "a round can move up after a sweep, but not onto a game that was played" {
+  swept = "{dated_series} {each("(A, A)", "(0-2)")}\n[S, C] best of 1"
+  expect mistake_in("{swept} on (2027-09-22)") == "no mistake"
+  expect mistake_in("{swept} on (2027-09-21)")
+    == "22: this has to be a later day than game 2 (S), which is on 2027-09-21"
+}
+
+test "the two sides of a series can share days, and the later one holds it up" {
+  other = "[C, D] best of 3 on (2027-09-24, 2027-09-26)"
+  pair = each("[S, {other}]", "[{other}, S]")
+  expect mistake_in("{dated_series}\n{pair} best of 1\non (2027-09-25)")
+    == "5: this has to be a later day than game 2 (Round 1), which is on 2027-09-26"
+}

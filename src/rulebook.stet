@@ -1,6 +1,8 @@
-// What a file's results mean, and which ones are allowed. Only claims use this, and it counts the
-// results as they were written, where results.stet plays them one at a time.
+// What a file's results and dates mean, and which ones are allowed. Only claims use this, and it
+// counts the results as they were written, where results.stet plays them one at a time.
+import time { Date }
 import ./bracket { Bracket }
+import ./calendar { GameDate, are_in_order }
 import ./notation { Entry, Pairing }
 import ./score { Side }
 import ./words { Phrase }
@@ -72,18 +74,51 @@ pub spec fn winner(entry: Entry) -> Str? {
   }
 }
 
+pub spec fn dates_of(pairing: Pairing) -> [GameDate?] { pairing.dates.map(written => written.date) }
+
+// The game has been played, or its series isn't over. The first is number 1.
+spec fn is_played_or_possible(pairing: Pairing, number: Int) -> Bool {
+  top = wins(pairing.results, :top, winner(pairing.top))
+  bottom = wins(pairing.results, :bottom, winner(pairing.bottom))
+  number <= top + bottom or (number <= pairing.length and 2 * max(top, bottom) < pairing.length)
+}
+
+// In this part of the file, every dated game that's played or possible is on an earlier day.
+pub spec fn ends_before(entry: Entry, day: Date) -> Bool {
+  match entry {
+    :team(_) => true
+    :bye(inner) => ends_before(inner, day)
+    :series(pairing) => ends_before(pairing.top, day)
+      and ends_before(pairing.bottom, day)
+      and every at, date in dates_of(pairing) {
+        if is_played_or_possible(pairing, at + 1) and date is some(known) { known.day < day }
+      }
+  }
+}
+
+pub spec fn are_dates_allowed(pairing: Pairing) -> Bool {
+  pairing.dates.size <= pairing.length
+    and are_in_order(dates_of(pairing))
+    and every date in dates_of(pairing) {
+      if date is some(known) {
+        ends_before(pairing.top, known.day) and ends_before(pairing.bottom, known.day)
+      }
+    }
+}
+
 pub spec fn is_valid(entry: Entry) -> Bool {
   match entry {
     :team(_) => true
     :bye(inner) => is_valid(inner)
     :series(pairing) => is_valid(pairing.top)
       and is_valid(pairing.bottom)
+      and are_dates_allowed(pairing)
       and are_allowed(pairing, winner(pairing.top), winner(pairing.bottom))
   }
 }
 
-// The bracket has the file's teams, byes, names and lengths, and each score is the sum of its
-// results.
+// The bracket has the file's teams, byes, names, lengths and dates, and each score is the sum of
+// its results.
 pub spec fn is_bracket_of(entry: Entry, playoffs: Bracket) -> Bool {
   match entry {
     :team(name) => playoffs is :team(team) and team == name
@@ -92,6 +127,7 @@ pub spec fn is_bracket_of(entry: Entry, playoffs: Bracket) -> Bool {
       and is_bracket_of(pairing.top, series.top)
       and is_bracket_of(pairing.bottom, series.bottom)
       and (pairing.name is none or pairing.name == series.title)
+      and series.dates == dates_of(pairing)
       and series.score.length == pairing.length
       and series.score.top == wins(pairing.results, :top, winner(pairing.top))
       and series.score.bottom == wins(pairing.results, :bottom, winner(pairing.bottom))

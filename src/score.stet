@@ -57,6 +57,11 @@ pub fn Score.winner(self) -> Side? {
   if @top == @wins_needed() { :top } else if @bottom == @wins_needed() { :bottom } else { none }
 }
 
+// Returns the number of the last game that has been played or still could be.
+pub fn Score.most_games(self) -> Int {
+  if @winner() is none { @length } else { @games_played() }
+}
+
 // Returns the score after `side` wins the next game.
 pub fn Score.after_win(self, side: Side) -> Score {
   claim fails == (has_majority(self, :top) or has_majority(self, :bottom))

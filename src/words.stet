@@ -5,11 +5,12 @@ import unicode
 // Something wrong with the file, at a byte offset.
 pub data Mistake { at: Size, message: Text }
 
-// A name, a length, a score or the word "bye". In quotes, it's always a name.
+// A name, a length, a date, a score or the word "bye". In quotes, it's always a name.
 pub data Phrase { text: Text, is_quoted: Bool, start: Size, end: Size }
 
 const ends_phrase = ascii_set("[](),=#\"\r\n")
 const ends_quote = ascii_set("\"\r\n")
+const letters = ascii_set_where(c => c is 'a'..='z' | 'A'..='Z')
 
 // Two spellings are the same name if they have the same key. It ignores case and extra spaces.
 pub fn key(name: Str) -> Text { unicode.name_key(single_spaced(name)) }
@@ -71,6 +72,33 @@ pub fn read_phrase(edit input: Scanner) -> Phrase? {
 
   end = if is_quoted { input.offset() } else { start + unicode.trim(written).size }
   Phrase { text, is_quoted, start, end }
+}
+
+// Consumes a keyword and the ( after it, if they come next. With no (, the word could be a name.
+pub fn eat_opening(edit input: Scanner, keyword: Str) -> Bool {
+  var ahead = input
+  skip_blanks(edit ahead)
+  if not ahead.eat_while(letters).equals_no_case_ascii(keyword) { return false }
+  if not eat_mark(edit ahead, "(") { return false }
+  input = ahead
+  true
+}
+
+// Reads a phrase, but stops before its last word if `is_next_part` holds there.
+pub fn read_phrase_until(
+  edit input: Scanner,
+  is_next_part: fn(Scanner) -> Bool fails Mistake,
+) -> Phrase? {
+  skip_blanks(edit input)
+  var shorter = input
+  phrase = try read_phrase(edit input)
+  written = input.text[phrase.start..phrase.end]
+  (first_words, _) = unicode.split_suffix_where(written, c => not c.is_space())
+  if phrase.is_quoted or not (shorter.eat(first_words) and is_next_part(shorter)) { return phrase }
+
+  input = shorter
+  end = phrase.start + unicode.trim(first_words).size
+  Phrase { ..phrase, text: single_spaced(first_words), end }
 }
 
 // Returns a name as it has to be written in the file, which is in quotes only if it needs them.
