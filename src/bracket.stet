@@ -1,6 +1,7 @@
 // A knockout bracket: who has advanced, and who is still in. A team is identified by its name.
 import time { Date }
 import ./calendar { GameDate, are_in_order }
+import ./hosting { Hosts }
 import ./score { Score, Side, has_majority }
 
 // A bracket, or the part of one that sends a single team on to the next round.
@@ -12,6 +13,7 @@ pub type Series {
   pub readonly bottom: Bracket,
   pub readonly score: Score,
   pub readonly dates: List<GameDate?>,  // These count from game 1, and may stop short.
+  pub readonly hosts: Hosts?,
 }
   // No team is on both sides.
   claim every team: Text { not (is_entered(@top, team) and is_entered(@bottom, team)) }
@@ -106,6 +108,7 @@ pub fn Series.new(
   take bottom: Bracket,
   score: Score,
   take dates: List<GameDate?> = [],
+  take hosts: Hosts? = none,
 ) -> Series {
   require not shares_a_team(top, bottom)
   proved require are_in_order(dates) and all_follow(dates, top) and all_follow(dates, bottom)
@@ -116,7 +119,7 @@ pub fn Series.new(
     fail PlayedTooEarly {}
   }
 
-  Series { title, top, bottom, score, dates }
+  Series { title, top, bottom, score, dates, hosts }
 }
 
 fn shares_a_team(top: Bracket, bottom: Bracket) -> Bool {

@@ -1,13 +1,15 @@
 // Parses a playoff file into a tree of pairings. The results are kept as they were written.
 //
 //     file    = series+
-//     series  = (name "=")? "[" entry "," entry "]" (length dates? results?)?
+//     series  = (name "=")? "[" entry "," entry "]" (length dates? hosts? results?)?
 //     entry   = series | name | "bye"
 //     dates   = "on" "(" a date or "?" for each game ")"
+//     hosts   = "home" "(" the first host, then runs of games such as 2-2-1 ")"
 //     results = "(" a series score or a game's winner, then more winners ")"
 import scan { Scanner }
 import unicode
 import ./calendar { GameDate }
+import ./hosting { Runs }
 import ./score { Length }
 import ./words {
   Mistake, Phrase, eat_mark, eat_opening, read_phrase, read_phrase_until, skip_blanks,
@@ -27,12 +29,15 @@ pub data Pairing {
   rounds: Int,  // This counts the pairing itself, and the longest chain that leads to it.
   length: Length,
   dates: List<WrittenDate>,
+  hosts: WrittenHosts?,
   results: List<Phrase>,
   next_result: Slot,
 }
 
 // The date is none if it's written as ?.
 pub data WrittenDate { date: GameDate?, at: Size }
+
+pub data WrittenHosts { first: Phrase, runs: Runs }
 
 // Where in the file another result belongs, and the punctuation that goes around it.
 pub data Slot { at: Size, before: Text = "", after: Text = "" }
@@ -126,6 +131,7 @@ fn Parser.series(edit self, name: Phrase?, depth: Int) -> Entry {
     (some(upper), some(lower)) => {
       length = @length()
       dates = @dates()
+      hosts = @hosts(length)
       (results, next_result) = @results()
       @refuse_details("a series has its length, dates, hosts and results once each, in that order")
       :series(Pairing {
@@ -135,6 +141,7 @@ fn Parser.series(edit self, name: Phrase?, depth: Int) -> Entry {
         rounds,
         length,
         dates,
+        hosts,
         results,
         next_result,
       })
@@ -206,7 +213,7 @@ fn Parser.length(edit self) -> Length {
 // Returns whether a series' dates or hosts come next.
 fn begins_details(input: Scanner) -> Bool {
   var ahead = input
-  eat_opening(edit ahead, "on")
+  eat_opening(edit ahead, "on") or eat_opening(edit ahead, "home")
 }
 
 fn Parser.dates(edit self) -> List<WrittenDate> {
@@ -225,6 +232,23 @@ fn written_date(phrase: Phrase) -> WrittenDate {
   }
 
   WrittenDate { date, at: phrase.start }
+}
+
+fn Parser.hosts(edit self, length: Length) -> WrittenHosts? {
+  if not eat_opening(edit @input, "home") { return none }
+  (phrases, _) = @list("a host or its runs", "the hosts")
+  [first, written] = phrases else fail Mistake {
+    at: phrases.get(2)?.start else @input.offset() - 1,
+    message: "expected just the first host and the runs of games, as in home (Celtics, 2-2-1)",
+  }
+
+  wrong_runs = Mistake {
+    at: written.start,
+    message: "expected runs of one or more games that total {length}, with a - between them",
+  }
+
+  sizes = written.run_sizes() else fail wrong_runs
+  WrittenHosts { first, runs: Runs.of(sizes, length) else fail wrong_runs }
 }
 
 fn Parser.results(edit self) -> (List<Phrase>, Slot) {

@@ -123,3 +123,23 @@ test "mistakes in dates" {
   expect mistake_in("[A, bye] best of 1 on (2027-04-18)")
     == "10: a bye has no games, so it takes no length or results"
 }
+
+test "hosts follow any dates, and are separated as results are" {
+  dates = each("", " on (?)")
+  hosts = each(" home (B, 2-2-1)", " HOME(\"B\",2–2–1,) (A)", "\n Home # (\n(\nB # )\r\n2-2-1\n)")
+  expect parse("[A, B] best of 5{dates}{hosts}") is :series(final)
+    and final.hosts?.first.text == "B"
+    and final.hosts?.runs == Runs.of([2, 2, 1], 5)
+}
+
+test "mistakes in hosts" {
+  runs = each("1-1", "2-2", "0-3", "3-0", "-3", "4--1", "1-2-", "B", `"3"`, "99999999999999999999")
+  expect mistake_in("[A, B] best of 3 home (A, {runs})")
+    == "27: expected runs of one or more games that total 3, with a - between them"
+  expect mistake_in("[A, B] best of 3 home " + each("(      )", "(A     )", "(A, 2, 1)"))
+    == "30: expected just the first host and the runs of games, as in home (Celtics, 2-2-1)"
+  expect mistake_in("[A, B] best of 3 " + each("home (A, 3) on (?)", "(A, B, A)   home (A, 3)"))
+    == "30: a series has its length, dates, hosts and results once each, in that order"
+  expect mistake_in("[A, bye] home (A, 1)")
+    == "10: a bye has no games, so it takes no dates or hosts"
+}

@@ -1,7 +1,7 @@
 // Reads a file back before it's saved, to check that one win was added and nothing else changed.
 // It mustn't use recording.stet's helpers, or one slip could get into both the edit and its check.
 import ./bracket { Bracket, Series }
-import ./notation { Entry }
+import ./notation { Entry, Pairing }
 import ./results
 import ./rulebook { is_valid }
 import ./words { Phrase }
@@ -38,10 +38,7 @@ fn new_results(before: Entry, after: Entry, playoffs: Bracket) -> List<NewResult
     (:bye(was), :bye(now), :bye(part)) => new_results(was, now, part)
     (:series(was), :series(now), :series(series)) => {
       if was.name != now.name or was.length != now.length { return none }
-      if was.dates.map(each_one => each_one.date) != now.dates.map(each_one => each_one.date) {
-        return none
-      }
-
+      if not has_same_dates_and_hosts(was, now) { return none }
       if not begins_with(now.results, was.results) { return none }
 
       top = try new_results(was.top, now.top, series.top)
@@ -52,7 +49,13 @@ fn new_results(before: Entry, after: Entry, playoffs: Bracket) -> List<NewResult
   }
 }
 
-// Ignores where the phrases are, since an insertion moves all that comes after it.
+// These two ignore where things are, since an insertion moves all that comes after it.
+fn has_same_dates_and_hosts(was: Pairing, now: Pairing) -> Bool {
+  was.dates.map(written => written.date) == now.dates.map(written => written.date)
+    and was.hosts?.first.text == now.hosts?.first.text
+    and was.hosts?.runs == now.hosts?.runs
+}
+
 fn begins_with(phrases: [Phrase], first: [Phrase]) -> Bool {
   first.size <= phrases.size and every at, phrase in first {
     phrases[at].text == phrase.text and phrases[at].is_quoted == phrase.is_quoted

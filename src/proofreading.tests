@@ -48,11 +48,24 @@ test "a comment runs from a # outside quotes to the end of its line" {
     == ["# \"one", "# two # \"\r", "#"]
 }
 
-test "the right result is rejected if a date has changed, but not if it has only moved" {
-  text = "[[A, B] best of 3, C] best of 3 on (2027-04-18 19:30, ?)"
+test "the right result is rejected if a date or a host has changed, but not if it has only moved" {
+  text = "[[A, B] best of 3, C] best of 3 on (2027-04-18 19:30, ?) home (C, 2-1)"
   updated = text.replace("3, C", "3 (A), C")
   expect adds_one_win(notation.parse(text), updated, "A", "B")
 
-  (from, to) = each(("-18", "-19"), ("19:30", "19:31"), (" 19:30", ""), (", ?", ""))
+  (from, to) = each(
+    ("-18", "-19"),
+    ("19:30", "19:31"),
+    (" 19:30", ""),
+    (", ?", ""),
+    ("2-1", "1-2"),
+    (" home (C, 2-1)", ""),
+  )
   expect not adds_one_win(notation.parse(text), updated.replace(from, to), "A", "B")
+  expect not adds_one_win(
+    notation.parse("[A, B] best of 1 home (A, 1)"),
+    "[A, B] best of 1 home (B, 1) (A)",
+    "A",
+    "B",
+  )
 }

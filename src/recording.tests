@@ -77,8 +77,14 @@ test "a result can be added however the series is spaced" (
   expect (series.score.top, series.score.bottom) == (if is_started { 2 } else { 0 }, 1)
 }
 
-test "a result goes after the dates" {
-  dates = each(" on (2027-04-18, ?)", " on ()", " # soon\n  on (\n    2027-04-18 # early\n  )")
-  expect after_b_beats_a("[A, B] best of 7{dates}  # ok\n") == "[A, B] best of 7{dates} (B)  # ok\n"
-  expect after_b_beats_a("[A, B] best of 7{dates}\n(A)") == "[A, B] best of 7{dates}\n(A, B)"
+test "a result goes after any dates and hosts" {
+  details = each(
+    "",
+    " on (2027-04-18, ?)",
+    " on ()",
+    " # soon\n  on (\n    2027-04-18 # early\n  )",
+  ) + each("", " home (B, 2-3-2)", "\n  home (\n    A # seeded\n    7\n  )")
+  expect after_b_beats_a("[A, B] best of 7{details}  # ok\n")
+    == "[A, B] best of 7{details} (B)  # ok\n"
+  expect after_b_beats_a("[A, B] best of 7{details}\n(A)") == "[A, B] best of 7{details}\n(A, B)"
 }

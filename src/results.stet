@@ -2,6 +2,7 @@
 // bracket.
 import ./bracket { Bracket, DatedGame, Series, all_follow, later_of }
 import ./calendar { GameDate, are_in_order }
+import ./hosting { Hosts }
 import ./notation { Entry, Pairing }
 import ./rulebook { are_allowed, games_in, is_allowed, is_bracket_of, is_valid, wins, wins_in }
 import ./score { Score, Side }
@@ -40,8 +41,9 @@ fn play_entry(entry: Entry, round: Int, is_final: Bool = false) -> Bracket {
       bottom = play_entry(pairing.bottom, round - 1)
       title = pairing.name else if is_final { "Final" } else { "Round {round}" }
       dates = check_dates(pairing, title, top, bottom)
+      hosts = check_hosts(pairing, top.winner(), bottom.winner())
       score = play_games(pairing, top.winner(), bottom.winner())
-      :series(Series.new(title, top, bottom, score, dates) catch _ {
+      :series(Series.new(title, top, bottom, score, dates, hosts) catch _ {
         panic("play_games refuses that")
       })
     }
@@ -79,6 +81,23 @@ fn check_dates(pairing: Pairing, title: Str, top: Bracket, bottom: Bracket) -> L
   }
 
   dates
+}
+
+fn check_hosts(pairing: Pairing, top: Str?, bottom: Str?) -> Hosts? {
+  claim succeeds == rulebook.are_hosts_allowed(pairing, top, bottom)
+  claim if succeeds { rulebook.are_hosts_of(pairing, result, top, bottom) }
+
+  written = try pairing.hosts
+  key = words.key(written.first.text)
+  if top is some(team) and words.key(team) == key {
+    return Hosts { first: :top, runs: written.runs }
+  }
+
+  if bottom is some(team) and words.key(team) == key {
+    return Hosts { first: :bottom, runs: written.runs }
+  }
+
+  fail mistake(written.first, "{written.first.text} can't host a series that they haven't reached")
 }
 
 fn play_games(pairing: Pairing, top: Str?, bottom: Str?) -> Score {

@@ -83,3 +83,18 @@ test "the two sides of a series can share days, and the later one holds it up" {
   expect mistake_in("{dated_series}\n{pair} best of 1\non (2027-09-25)")
     == "5: this has to be a later day than game 2 (Round 1), which is on 2027-09-26"
 }
+
+test "a host has reached the series, though its opponent needn't have" {
+  text = "[[A, bye], S = [B, C] best of 3 (B)] best of 1 home"
+  expect load("{text} (a, 1)") is :series(final) and final.hosts?.first == :top
+
+  host = each("B", "S", "nobody")
+  expect mistake_in("{text} ({host}, 1)")
+    == "54: {host} can't host a series that they haven't reached"
+}
+
+test "a team that lost a series is still its host, but can't host the next" {
+  text = "[[B, C] best of 1 home (C, 1) (B), A] best of 1 home"
+  expect mistake_in("{text} (B, 1)") == "no mistake"
+  expect mistake_in("{text} (C, 1)") == "55: C can't host a series that they haven't reached"
+}

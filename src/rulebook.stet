@@ -1,8 +1,9 @@
-// What a file's results and dates mean, and which ones are allowed. Only claims use this, and it
+// What a file's results, dates and hosts mean, and which are allowed. Only claims use this, and it
 // counts the results as they were written, where results.stet plays them one at a time.
 import time { Date }
 import ./bracket { Bracket }
 import ./calendar { GameDate, are_in_order }
+import ./hosting { Hosts }
 import ./notation { Entry, Pairing }
 import ./score { Side }
 import ./words { Phrase }
@@ -106,6 +107,24 @@ pub spec fn are_dates_allowed(pairing: Pairing) -> Bool {
     }
 }
 
+spec fn is_named(written: Phrase, team: Str?) -> Bool {
+  team is some(name) and words.key(written.text) == words.key(name)
+}
+
+// Any host is a team that has reached the series.
+pub spec fn are_hosts_allowed(pairing: Pairing, top: Str?, bottom: Str?) -> Bool {
+  written = pairing.hosts else return true
+  is_named(written.first, top) or is_named(written.first, bottom)
+}
+
+// The hosts have the written runs, and begin on the side of the team that was named.
+pub spec fn are_hosts_of(pairing: Pairing, hosts: Hosts?, top: Str?, bottom: Str?) -> Bool {
+  written = pairing.hosts else return hosts is none
+  hosts is some(found)
+    and found.runs == written.runs
+    and is_named(written.first, if found.first is :top { top } else { bottom })
+}
+
 pub spec fn is_valid(entry: Entry) -> Bool {
   match entry {
     :team(_) => true
@@ -113,12 +132,13 @@ pub spec fn is_valid(entry: Entry) -> Bool {
     :series(pairing) => is_valid(pairing.top)
       and is_valid(pairing.bottom)
       and are_dates_allowed(pairing)
+      and are_hosts_allowed(pairing, winner(pairing.top), winner(pairing.bottom))
       and are_allowed(pairing, winner(pairing.top), winner(pairing.bottom))
   }
 }
 
-// The bracket has the file's teams, byes, names, lengths and dates, and each score is the sum of
-// its results.
+// The bracket has the file's teams, byes, names, lengths, dates and hosts, and each score is the
+// sum of its results.
 pub spec fn is_bracket_of(entry: Entry, playoffs: Bracket) -> Bool {
   match entry {
     :team(name) => playoffs is :team(team) and team == name
@@ -128,6 +148,7 @@ pub spec fn is_bracket_of(entry: Entry, playoffs: Bracket) -> Bool {
       and is_bracket_of(pairing.bottom, series.bottom)
       and (pairing.name is none or pairing.name == series.title)
       and series.dates == dates_of(pairing)
+      and are_hosts_of(pairing, series.hosts, winner(pairing.top), winner(pairing.bottom))
       and series.score.length == pairing.length
       and series.score.top == wins(pairing.results, :top, winner(pairing.top))
       and series.score.bottom == wins(pairing.results, :bottom, winner(pairing.bottom))

@@ -120,6 +120,14 @@ pub fn Phrase.score(self) -> (Int, Int)? {
   (try top.parse_digits(10), try (try bottom).parse_digits(10))
 }
 
+// Returns the numbers in a series' runs of home games, such as 2-2-1.
+pub fn Phrase.run_sizes(self) -> List<Int>? {
+  if @is_quoted { return none }
+  var sizes = List<Int>()
+  for digits in @text.replace("–", "-").split('-') { sizes.push(try digits.parse_digits(10)) }
+  sizes
+}
+
 // Returns the number in "best of 7".
 pub fn Phrase.length(self) -> Int? {
   if @is_quoted { return none }
