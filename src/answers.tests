@@ -89,6 +89,15 @@ pub fn Answers.tonight(self, only_elimination: Bool) -> Text {
     text.add(", game {wins.top + wins.bottom + 1}.")
     text.add(if wins.top + wins.bottom == 0 { "\n" } else { " {standing(wins, teams)}\n" })
 
+    series = @season.series[index]
+    if series.date(wins.top + wins.bottom + 1) is some(when) {
+      text.add("  Date: {when.spoken()}.\n")
+    }
+
+    if series.top_hosts.get(wins.top + wins.bottom) is some(is_top) {
+      text.add("  Hosted by {names[if is_top { teams.top } else { teams.bottom }]}.\n")
+    }
+
     pairs = [(teams.top, teams.bottom), (teams.bottom, teams.top)]
     at_risk = pairs.filter_map(((team, other)) => {
       if @after(other, team).0.series[index].is_over() { names[team] } else { none }

@@ -135,6 +135,13 @@ pub fn Series.side(self, side: Side) -> read Bracket {
   if side is :top { @top } else { @bottom }
 }
 
+// Returns the date of the game with this number, if it's known. The first is number 1.
+pub fn Series.date(self, number: Int) -> GameDate? {
+  if 1 <= number <= @dates.size { @dates[number - 1] } else { none }
+}
+
+pub fn Series.host(self, number: Int) -> Side? { @hosts?.side(number) }
+
 // Returns every team, from the top of the bracket to the bottom.
 pub fn Bracket.teams(self) -> List<Text> {
   claim every team: Text { result.has(team) == is_entered(self, team) }

@@ -1,7 +1,17 @@
 // When a game is played.
 import time { Date, TimeOfDay }
 
+const weekdays: [Str; 7] = ["Mon", "Tue", "Wed", "Thu", "Fri", "Sat", "Sun"]
+
 pub data GameDate { day: Date, time: TimeOfDay? = none }
+
+GameDate is Shown {
+  fn text(self) -> Text {
+    day = "{weekdays[@day.weekday() - 1]} {@day}"
+    start = @time else return day
+    "{day} {start.hour.zero_pad(2)}:{start.minute.zero_pad(2)}"
+  }
+}
 
 // Reads YYYY-MM-DD, with an optional HH:MM after one space.
 pub fn GameDate.parse(text: Str) -> GameDate? {

@@ -13,3 +13,9 @@ test "an impossible day or time, or another way to write one, isn't a date" {
   expect GameDate.parse("2027-04-18 " + each("24:00", "19:60", "7:30", "+7:30", "19:30:00", "7 pm"))
     is none
 }
+
+test "a date is shown with its weekday, and any time" {
+  (weekday, written) =
+    each(("Sun", "2027-05-09 09:05"), ("Mon", "2027-05-03"), ("Sat", "0000-01-01"))
+  expect GameDate.parse(written) is some(date) and "{date}" == "{weekday} {written}"
+}

@@ -148,6 +148,20 @@ test "tonight can list just the elimination games, up to the title" with scenari
   })
 }
 
+test "tonight gives a game's date and its host, each if it's known" with scenarios {
+  with_example(() => {
+    (details, lines) = each(
+      ("on (2027-05-09 19:30) home (B, 3)", "  Date: Sun 2027-05-09 19:30.\n  Hosted by B.\n"),
+      ("on (2027-05-09)", "  Date: Sun 2027-05-09.\n"),
+      ("on (?, 2027-05-09) home (A, 1-2)", "  Hosted by A.\n"),
+    )
+
+    write_file("p", "[A, B] best of 3 {details}")
+    expect run_command("tonight p").stdout
+      == "Final, best of 3: A v B, game 1.\n{lines}  If A win: A lead 1-0.\n  If B win: B lead 1-0.\n"
+  })
+}
+
 test "draw shows the example's bracket" with scenarios {
   with_example(() => {
     expect run_command("draw p").stdout == """

@@ -1,5 +1,6 @@
 // A plain model of the playoffs, which writes its own file. It uses none of the program's code, and
 // finds who could meet by trying every way that the remaining series could end.
+import ./almanac { Hour, When }
 
 pub const names: List<Text> = ["A", "B b", "76ers", "Miami (OH)", "Montréal", "bye", "東京", "1-0"]
 const needs_quotes: List<Text> = ["Miami (OH)", "bye", "1-0"]
@@ -7,8 +8,9 @@ const needs_quotes: List<Text> = ["Miami (OH)", "bye", "1-0"]
 pub type Position = Int where 0 <= it < 840  // Each count up to 8 divides this.
 type WinsNeeded = Int where 1 <= it <= 3
 type GameCount = Int where 0 <= it <= 5
+type DaysLater = Int where 1 <= it <= 2
 
-// How a series' results are written.
+// How a series' dates, hosts and results are written.
 type Layout = bare | empty | own_lines | windows
 
 // A series that has a name can stand by itself, ahead of the one that it leads to.
@@ -21,6 +23,9 @@ pub table Byes | count: Int | before: Str | after: Str {
   two          | 2          | "[[bye, "   | "], BYE]"
 }
 
+// The first host, if it's known in time, and whether the host changes after each game.
+data Hosting { top_first: Bool, changes: [Bool; 4] }
+
 // One more series, which joins two neighbors among those not yet joined.
 data Join {
   position: Position,
@@ -29,9 +34,12 @@ data Join {
   placement: Placement,
   top_byes: Byes,
   bottom_byes: Byes,
-  top_won: [Bool; 5],   // The file begins with as many of these games as there's room for,
+  top_won: [Bool; 5],  // The file begins with as many of these games as there's room for,
   left_out: GameCount,  // but for the last few,
-  summed: GameCount,    // and the first few are written as a series score.
+  summed: GameCount,  // and the first few are written as a series score.
+  dates: [(DaysLater, Hour)?; 5],  // Each is as soon as it can be, or a day later.
+  undated: GameCount,  // The last few are left out.
+  hosting: Hosting?,
 }
 
 type Joins = List<Join> where it.size < 8
@@ -48,6 +56,9 @@ pub data ModelSeries {
   wins: Sides = Sides { top: 0, bottom: 0 },
   opening: Text? = none,
   games: List<Text> = [],
+  dates: List<When?> = [],
+  first_host: Int? = none,     // This is a team.
+  top_hosts: List<Bool> = [],  // This has an item for each game, if there are hosts.
 }
 
 // The teams are the first nodes, and the series follow. `byes` has those that come after each node.
@@ -71,6 +82,8 @@ pub fn Model.of(plan: Plan) -> Model {
     })
 
     model.begin_series(index, join)
+    model.set_dates(index, join)
+    if join.hosting is some(hosting) { model.set_hosts(index, hosting) }
   }
 
   // A file has at least one pair.
@@ -92,6 +105,53 @@ fn Model.begin_series(edit self, index: Int, join: Join) {
     }
   }
 }
+
+fn Model.set_dates(edit self, index: Int, join: Join) {
+  var day = @days_before(index).max() else 0
+  edit series = @series[index]
+  for date in join.dates[..min(series.length(), 5 - join.undated)] {
+    if date is some((days_later, _)) { day += days_later }
+    series.dates.push(date.map(((_, hour)) => When { day, hour }))
+  }
+}
+
+fn Model.set_hosts(edit self, index: Int, hosting: Hosting) {
+  from = @series[index].from
+  host = @winner(if hosting.top_first { from.top } else { from.bottom }) else return
+  edit series = @series[index]
+  series.first_host = host
+  for game in 0..series.length() {
+    changes = hosting.changes[..game].count(is_change => is_change)
+    series.top_hosts.push(hosting.top_first == (changes % 2 == 0))
+  }
+}
+
+// Returns the days of the games that are played or possible, in each series that leads to this one.
+pub fn Model.days_before(self, index: Int) -> List<Int> {
+  var days = List<Int>()
+  for node in [@series[index].from.top, @series[index].from.bottom] {
+    if node < @team_count { continue }
+    earlier = @series[node - @team_count]
+    days += @days_before(node - @team_count)
+    for game, date in earlier.dates {
+      if date is some(when) and earlier.endings().any(games => game < games) { days.push(when.day) }
+    }
+  }
+
+  days
+}
+
+pub fn ModelSeries.length(self) -> Int { 2 * @needed - 1 }
+
+// Returns the number of games that the series would have in all, for each way that it could go.
+pub fn ModelSeries.endings(self) -> List<Int> { endings_from(@wins.top, @wins.bottom, @needed) }
+
+fn endings_from(top: Int, bottom: Int, needed: Int) -> List<Int> {
+  if top == needed or bottom == needed { return [top + bottom] }
+  endings_from(top + 1, bottom, needed) + endings_from(top, bottom + 1, needed)
+}
+
+pub fn ModelSeries.date(self, number: Int) -> When? { try @dates.get(number - 1) }
 
 pub fn ModelSeries.is_over(self) -> Bool { max(@wins.top, @wins.bottom) == @needed }
 
@@ -196,6 +256,7 @@ fn Model.write(self, node: Int, edit earlier: Text) -> Text {
   bottom = @write(series.from.bottom, edit earlier)
   var text: Text = if series.placement is :unnamed { "" } else { "S{index} = " }
   text.add("[{top}, # or {index}\n {bottom}] best of {2 * series.needed - 1}")
+  text.add("{series.written_dates()}{series.written_hosts()}")
   text.add("{series.written_results()} # series {index}\n")
   if series.placement is :separate and @rounds_after(node) > 0 {
     earlier.add(text)
@@ -203,6 +264,26 @@ fn Model.write(self, node: Int, edit earlier: Text) -> Text {
   }
 
   "{byes.before}{text}{byes.after}"
+}
+
+fn ModelSeries.written_dates(self) -> Text {
+  if @dates.is_empty() and @layout is not :empty { return "" }
+  @written_list("on", @dates.map(date => date?.written() else "?"))
+}
+
+fn ModelSeries.written_hosts(self) -> Text {
+  host = @first_host else return ""
+  var runs = List<Text>()
+  for run in @top_hosts.chunks_by(is_top => is_top) { runs.push("{run.size}") }
+  @written_list("home", ["\"{names[host].upper_ascii()}\"", runs.join("-")])
+}
+
+fn ModelSeries.written_list(self, keyword: Str, items: [Text]) -> Text {
+  match @layout {
+    :bare | :empty => " {keyword} ({items.join(", ")})"
+    :own_lines => "\n  {keyword} ( # (a), [b]\n{items.map(item => "  {item} # ?\n").join("")})"
+    :windows => " {keyword.upper_ascii()}\r\n({items.map(item => "{item},\r\n").join("")})"
+  }
 }
 
 fn ModelSeries.written_results(self) -> Text {

@@ -53,7 +53,7 @@ pub fn record(text: Str, played: GameResult) -> Recorded {
   // A team has one game at most, so no other game could have had the number that was given.
   proof has_one_game(games, winner)
 
-  number = game.series.score.games_played() + 1
+  number = game.series.score.next_game()
   if played.number is some(given) and given != number {
     fail Refusal {
       message: "the next game of {game.top} v {game.bottom} is game {number}, not game {given}",

@@ -101,9 +101,12 @@ pub fn tonights_games(playoffs: Bracket, only_elimination: Bool) -> Text {
 
 fn preview(game: Game) -> Text {
   score = game.series.score
-  var text = "{heading(game.series)}: {game.top} v {game.bottom}, game {score.games_played() + 1}."
+  number = score.next_game()
+  var text = "{heading(game.series)}: {game.top} v {game.bottom}, game {number}."
   if score.games_played() > 0 { text.add(" {standing(score, game.top, game.bottom)}.") }
   text.add("\n")
+  if game.series.date(number) is some(date) { text.add("  Date: {date}.\n") }
+  if game.series.host(number) is some(side) { text.add("  Hosted by {game.team(side)}.\n") }
 
   at_risk = game.at_risk()
   if not at_risk.is_empty() {

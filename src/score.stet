@@ -42,6 +42,8 @@ pub fn Score.wins(self, side: Side) -> Int {
 
 pub fn Score.games_played(self) -> Int { @top + @bottom }
 
+pub fn Score.next_game(self) -> Int { @games_played() + 1 }
+
 pub fn Score.wins_needed(self) -> Int { @length / 2 + 1 }
 
 // Returns the score as it's spoken, with the larger number first.
