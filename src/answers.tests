@@ -1,4 +1,5 @@
 // What each command should say, word for word, about the model's playoffs.
+import ./almanac { When }
 import ./model { Model, Sides, names }
 
 // The playoffs at one moment, with every meeting that's still possible.
@@ -15,12 +16,15 @@ fn Answers.road(self, team: Int) -> List<(Text, Text)> {
       if @meetings.has((index, team, other)) { rivals.push(name) }
     }
 
-    last = rivals.pop() else continue
-    others: Text = if rivals.is_empty() { "" } else { "{rivals.join(", ")} or " }
-    road.push((@season.title(index), others + last))
+    if not rivals.is_empty() { road.push((@season.title(index), one_of(rivals))) }
   }
 
   road
+}
+
+fn one_of(take teams: List<Text>) -> Text {
+  last = teams.pop() else panic("there's a team")
+  if teams.is_empty() { last } else { "{teams.join(", ")} or {last}" }
 }
 
 fn Answers.defeat(self, team: Int) -> Text? {
@@ -77,6 +81,50 @@ pub fn Answers.meet(self, a: Int, b: Int) -> Text {
   heading = @season.heading(index)
   teams = @season.teams_in(index) else return "{both} could meet in one series: {heading}.\n"
   "{both} meet now: {heading}. {standing(@season.series[index].wins, teams)}\n"
+}
+
+// A line of the schedule. `highest` is the first team in its series, which places it in the
+// bracket.
+data Line { when: When?, highest: Int, text: Text }
+
+fn Answers.lines(self) -> List<Line> {
+  var lines = List<Line>()
+  for index, series in @season.series {
+    // Teams are numbered down the bracket, so the top one of a pair has the lower number.
+    pairs = @meetings.keys().filter(((at, top, bottom)) => at == index and top < bottom)
+    if pairs.is_empty() { continue }
+    tops = Set.of(pairs.map(pair => pair.1)).keys().sorted()
+    bottoms = Set.of(pairs.map(pair => pair.2)).keys().sorted()
+    (top, bottom) =
+      (one_of(tops.map(team => names[team])), one_of(bottoms.map(team => names[team])))
+
+    next = series.wins.top + series.wins.bottom + 1
+    for number in next..=series.length() {
+      when = series.date(number)
+      is_next = number == next and @season.teams_in(index) is not none
+      if when is none and not is_next { continue }
+
+      var text = "{when?.spoken() else "No date"}, {@season.title(index)}, game {number}"
+      if series.endings().any(games => games < number) { text.add(" (if necessary)") }
+      text.add(": {top} v {bottom}")
+      if series.top_hosts.get(number - 1) is some(is_top) {
+        text.add(", hosted by {if is_top { top } else { bottom }}")
+      }
+
+      lines.push(Line { when, highest: tops[0], text })
+    }
+  }
+
+  lines.sorted_by(line => match line.when {
+    some(when) => (0, when.day, Int(when.hour), line.highest)
+    none => (1, 0, 0, line.highest)
+  })
+}
+
+pub fn Answers.schedule(self) -> Text {
+  lines = @lines()
+  if lines.is_empty() { return "No games are scheduled.\n" }
+  lines.map(line => "{line.text}\n").join("")
 }
 
 pub fn Answers.tonight(self, only_elimination: Bool) -> Text {

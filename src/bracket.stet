@@ -135,6 +135,10 @@ pub fn Series.side(self, side: Side) -> read Bracket {
   if side is :top { @top } else { @bottom }
 }
 
+pub fn Series.has_both_teams(self) -> Bool {
+  @top.winner() is not none and @bottom.winner() is not none
+}
+
 // Returns the date of the game with this number, if it's known. The first is number 1.
 pub fn Series.date(self, number: Int) -> GameDate? {
   if 1 <= number <= @dates.size { @dates[number - 1] } else { none }

@@ -24,6 +24,14 @@ pub fn GameDate.parse(text: Str) -> GameDate? {
   GameDate { day, time: try TimeOfDay.parse(clock) }
 }
 
+// Sorts games by day and then by time. One with no time comes last in its day, and one with no date
+// comes last of all.
+pub fn sort_key(date: GameDate?) -> (Int, Int) {
+  last = Int.max_value()
+  known = date else return (last, last)
+  (known.day.day_number(), known.time?.ms_since_midnight() else last)
+}
+
 // Each game that has a date is on a later day than all the games before it.
 pub spec fn are_in_order(dates: [GameDate?]) -> Bool {
   every later in 0..dates.size {

@@ -53,7 +53,7 @@ fn lay_out(edit rows: List<Row>, part: Bracket, column: Int) -> Int {
 
       bottom = lay_out(edit rows, series.bottom, column - 1)
 
-      has_teams = series.top.winner() is not none and series.bottom.winner() is not none
+      has_teams = series.has_both_teams()
       rows[top].end_line(if has_teams { "{series.score.top}" } else { "" }, "┐")
       rows[bottom].end_line(if has_teams { "{series.score.bottom}" } else { "" }, "┘")
       for at in top + 1..bottom {

@@ -237,3 +237,64 @@ test "two researchers at once act as if one went after the other" (
 test "after a crash or a disk fault, the file has the whole result or none of it" with scenarios {
   with_example(() => check_all_or_nothing("record p Knicks Celtics"))
 }
+
+const dated: [u8] = embed "../examples/dated.txt"
+
+test "schedule lists the dated games in order, and then the next games with no date"
+    with scenarios {
+  with_example(() => {
+    write_file("p", dated)
+    expect run_command("schedule p") == CommandResult {
+      stdout: """
+        Sun 2027-04-25 13:00, Round 1, game 1: Thunder v Suns, hosted by Suns
+        Sun 2027-04-25 19:30, Round 1, game 4: Knicks v Heat, hosted by Heat
+        Tue 2027-04-27 21:00, Round 1, game 2: Thunder v Suns, hosted by Thunder
+        Tue 2027-04-27, Round 1, game 5 (if necessary): Knicks v Heat, hosted by Knicks
+        Thu 2027-04-29, East, game 1: Celtics v Knicks or Heat, hosted by Celtics
+        Sat 2027-05-01, East, game 2: Celtics v Knicks or Heat, hosted by Knicks or Heat
+        Mon 2027-05-03, East, game 3 (if necessary): Celtics v Knicks or Heat, hosted by Celtics
+        Sun 2027-05-09 20:00, Finals, game 1: Celtics, Knicks or Heat v Thunder, Suns, Nuggets or Lakers
+        No date, Round 1, game 2: Nuggets v Lakers
+
+        """,
+    }
+
+    write_file("p", "[A, B] best of 3 on (2027-04-18, 2027-04-20, 2027-04-22) (B, B)")
+    expect run_command("schedule p") == CommandResult { stdout: "No games are scheduled.\n" }
+  })
+}
+
+test "every command refuses a wrong date or host" with scenarios {
+  command = each(
+    "check p",
+    "draw p",
+    "opponents p",
+    "meet p Aces Lynx",
+    "schedule p",
+    "tonight p",
+    "record p Aces Storm",
+  )
+  with_example(() => {
+    write_file(
+      "p",
+      """
+        Play-in = [Aces, Storm] best of 3 on (2027-09-19, 2027-09-21, 2027-09-24) (Aces)
+        Semi = [[Play-in, bye], Sky] best of 1
+        [Semi, Lynx] best of 3 on (2027-09-24 22:00, 2027-09-26)
+        """,
+    )
+    expect run_command(command) == CommandResult {
+      exit_code: 1,
+      stderr: "p:3:28: this has to be a later day than game 3 (Play-in), which is on 2027-09-24\n",
+    }
+
+    write_file(
+      "p",
+      "Semi = [Aces, Storm] best of 3 (Aces)\n[Semi, Lynx] best of 5 home (Aces, 2-2-1)\n",
+    )
+    expect run_command(command) == CommandResult {
+      exit_code: 1,
+      stderr: "p:2:30: Aces can't host a series that they haven't reached\n",
+    }
+  })
+}

@@ -1,6 +1,7 @@
 // Answers the researchers' questions in words.
 import ./bracket { Bracket, Series, is_entered }
 import ./meetings
+import ./schedule { Fixture }
 import ./score { Score, Side }
 import ./tonight { Game }
 import ./words
@@ -82,6 +83,28 @@ pub fn meeting(playoffs: Bracket, first: Str, second: Str) -> Text {
   } else {
     "{a} and {b} could meet in one series: {heading(series)}.\n"
   }
+}
+
+pub fn scheduled_games(playoffs: Bracket) -> Text {
+  games = schedule.fixtures(playoffs)
+  if games.is_empty() { return "No games are scheduled.\n" }
+  games.map(game => "{schedule_line(game)}\n").join("")
+}
+
+fn schedule_line(game: Fixture) -> Text {
+  series = game.series
+  date: Text = game.date().map(known => "{known}") else "No date"
+  var text = "{date}, {series.title}, game {game.number}"
+  if series.score.could_end_before(game.number) { text.add(" (if necessary)") }
+
+  top = either_of(series.top.survivors())
+  bottom = either_of(series.bottom.survivors())
+  text.add(": {top} v {bottom}")
+  if series.host(game.number) is some(side) {
+    text.add(", hosted by {if side is :top { top } else { bottom }}")
+  }
+
+  text
 }
 
 pub fn tonights_games(playoffs: Bracket, only_elimination: Bool) -> Text {

@@ -20,6 +20,25 @@ pub data AlreadyDecided {}
 
 pub spec fn has_majority(score: Score, side: Side) -> Bool { 2 * score.wins(side) > score.length }
 
+// The series could come to this score. Neither side loses a win, or goes past a majority.
+spec fn can_reach(score: Score, top: Int, bottom: Int) -> Bool {
+  top >= score.top
+    and bottom >= score.bottom
+    and 2 * (max(top, bottom) - 1) < score.length
+    and top + bottom <= score.length
+}
+
+// The game with this number is yet to come, and the series could still be undecided before it.
+pub spec fn can_be_played(score: Score, number: Int) -> Bool {
+  claim result == (score.winner() is none and score.games_played() < number <= score.length)
+
+  any top: Int, bottom: Int {
+    can_reach(score, top, bottom)
+      and top + bottom == number - 1
+      and 2 * max(top, bottom) < score.length
+  }
+}
+
 // Returns none if no series of this length could reach that score.
 pub fn Score.of(length: Length, top: Int, bottom: Int) -> Score? {
   claim (result is not none)
@@ -57,6 +76,16 @@ pub fn Score.winner(self) -> Side? {
   claim if result is none { @top + @bottom < @length }
 
   if @top == @wins_needed() { :top } else if @bottom == @wins_needed() { :bottom } else { none }
+}
+
+// Returns whether the game with this number is only played "if necessary".
+pub fn Score.could_end_before(self, number: Int) -> Bool {
+  claim result == any top: Int, bottom: Int {
+    can_reach(self, top, bottom) and top + bottom < number and 2 * max(top, bottom) > @length
+  }
+
+  // The quickest end is that the leader wins every game.
+  @wins_needed() + min(@top, @bottom) < number
 }
 
 // Returns the number of the last game that has been played or still could be.

@@ -25,3 +25,9 @@ test "the longest series doesn't overflow" {
   score = Score.of(Int.max_value(), half, half) else panic("a level score is possible")
   expect score.after_win(:bottom).games_played() == Int.max_value()
 }
+
+test "a game is only played if necessary once the leader could have won" {
+  (top, bottom, last_certain) = each((0, 0, 4), (3, 0, 4), (1, 2, 5), (3, 2, 6), (3, 3, 7))
+  score = Score.of(7, top, bottom) else panic("a best of 7 can stand at that")
+  expect not score.could_end_before(last_certain) and score.could_end_before(last_certain + 1)
+}

@@ -15,6 +15,7 @@ fn expect_same_answers(season: Model) {
   answers = Answers.of(season)
   expect report.summary(playoffs) == answers.check()
   expect report.opponents(playoffs, none) == answers.all_opponents()
+  expect report.scheduled_games(playoffs) == answers.schedule()
   for only_elimination in [false, true] {
     expect report.tonights_games(playoffs, only_elimination) == answers.tonight(only_elimination)
   }

@@ -1,0 +1,69 @@
+// The games that are still to come, and their order.
+import ./bracket { Bracket, Series, has_series, survives }
+import ./calendar { GameDate }
+import ./score { can_be_played }
+import ./tonight { is_under_way }
+
+// One game of a series. The first is number 1.
+pub data Fixture { series: read Series, number: Int }
+
+pub fn Fixture.date(self) -> GameDate? { @series.date(@number) }
+
+// The game is the next one of a series that's under way.
+pub spec fn is_next(series: Series, number: Int) -> Bool {
+  is_under_way(series) and number == series.score.games_played() + 1
+}
+
+pub spec fn is_listed(series: Series, number: Int) -> Bool {
+  (series.date(number) is not none and can_be_played(series.score, number))
+    or is_next(series, number)
+}
+
+// Returns each dated game that may still be played, and then each next game that has no date.
+pub fn fixtures(playoffs: Bracket) -> List<Fixture> {
+  from playoffs
+  claim every series: Series, number: Int {
+    result.count(game => game.series == series and game.number == number)
+      == Int(has_series(playoffs, series) and is_listed(series, number))
+  }
+
+  // Whoever is left on either side of a game hasn't gone out anywhere else.
+  claim every game in result {
+    every team: Text {
+      if survives(game.series.top, team) or survives(game.series.bottom, team) {
+        survives(playoffs, team)
+      }
+    }
+  }
+
+  down_the_bracket(playoffs).sorted_by(game => calendar.sort_key(game.date()))
+}
+
+fn down_the_bracket(playoffs: Bracket) -> List<Fixture> {
+  from playoffs
+
+  match playoffs {
+    :team(_) => []
+    :bye(inner) => down_the_bracket(inner)
+    :series(series) => {
+      if series.score.winner() is not none { return [] }
+      down_the_bracket(series.top) + games_left(series) + down_the_bracket(series.bottom)
+    }
+  }
+}
+
+fn games_left(series: Series) -> List<Fixture> {
+  from series
+
+  next = series.score.next_game()
+  var games = List<Fixture>()
+  if series.has_both_teams() and series.date(next) is none {
+    games.push(Fixture { series, number: next })
+  }
+
+  for at in next - 1..min(series.dates.size, series.score.length) {
+    if series.dates[at] is not none { games.push(Fixture { series, number: at + 1 }) }
+  }
+
+  games
+}
