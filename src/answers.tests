@@ -87,11 +87,13 @@ pub fn Answers.meet(self, a: Int, b: Int) -> Text {
 // bracket.
 data Line { when: When?, highest: Int, text: Text }
 
-fn Answers.lines(self) -> List<Line> {
+fn Answers.lines(self, chosen: Int?) -> List<Line> {
   var lines = List<Line>()
   for index, series in @season.series {
     // Teams are numbered down the bracket, so the top one of a pair has the lower number.
-    pairs = @meetings.keys().filter(((at, top, bottom)) => at == index and top < bottom)
+    pairs = @meetings.keys()
+      .filter(((at, top, bottom)) => at == index and top < bottom)
+      .filter(((_, top, bottom)) => chosen is none or chosen == top or chosen == bottom)
     if pairs.is_empty() { continue }
     tops = Set.of(pairs.map(pair => pair.1)).keys().sorted()
     bottoms = Set.of(pairs.map(pair => pair.2)).keys().sorted()
@@ -121,8 +123,9 @@ fn Answers.lines(self) -> List<Line> {
   })
 }
 
-pub fn Answers.schedule(self) -> Text {
-  lines = @lines()
+pub fn Answers.schedule(self, chosen: Int?) -> Text {
+  if chosen is some(team) and @defeat(team) is some(ending) { return "{ending}.\n" }
+  lines = @lines(chosen)
   if lines.is_empty() { return "No games are scheduled.\n" }
   lines.map(line => "{line.text}\n").join("")
 }

@@ -18,7 +18,7 @@ type Command =
   | draw(file: cli.File)  // draw the bracket
   | opponents(file: cli.File, team: Text?)  // list who a team, or each team, could still play
   | meet(file: cli.File, team: Text, other: Text)  // name the series where two teams could meet
-  | schedule(file: cli.File)  // list the dated games that may still be played
+  | schedule(file: cli.File, team: Text?)  // list the games to come, or those a team could play in
   | tonight(file: cli.File, Tonight)  // say what the next game of each series decides
   | record(file: cli.File, winner: Text, loser: Text, Record)  // add a game's result to the file
 
@@ -84,7 +84,7 @@ fn run(command: Command) -> Text {
     :draw(file) => drawing.draw(load(file))
     :opponents(file, team) => report.opponents(load(file), team)
     :meet(file, team, other) => report.meeting(load(file), team, other)
-    :schedule(file) => report.scheduled_games(load(file))
+    :schedule(file, team) => report.scheduled_games(load(file), team)
     :tonight(file, options) => report.tonights_games(load(file), options.elimination)
     :record(file, winner, loser, options) =>
       record(file, GameResult { winner, loser, number: options.game })

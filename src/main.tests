@@ -264,6 +264,32 @@ test "schedule lists the dated games in order, and then the next games with no d
   })
 }
 
+test "a team's schedule has it alone on its side, and follows the results" with scenarios {
+  with_example(() => {
+    write_file("p", dated)
+    expect run_command("record p Knicks Heat --game 4").stdout == """
+      Recorded: Knicks beat Heat in game 4 (Round 1).
+      Knicks take the series 3-1, and Heat are out.
+      Knicks go on to play Celtics (East).
+
+      """
+    expect scenarios.read_file_bytes("p") == dated.replace("(1-1, Knicks)", "(1-1, Knicks, Knicks)")
+    expect run_command("schedule p knicks").stdout == """
+      Thu 2027-04-29, East, game 1: Celtics v Knicks, hosted by Celtics
+      Sat 2027-05-01, East, game 2: Celtics v Knicks, hosted by Knicks
+      Mon 2027-05-03, East, game 3 (if necessary): Celtics v Knicks, hosted by Celtics
+      Sun 2027-05-09 20:00, Finals, game 1: Knicks v Thunder, Suns, Nuggets or Lakers
+
+      """
+
+    team = each("heat", "Bulls", "East")
+    expect run_command("schedule p {team}") == run_command("opponents p {team}")
+
+    write_file("p", "[A, B] best of 1 on (2027-04-18) (B)")
+    expect run_command("schedule p B") == CommandResult { stdout: "No games are scheduled.\n" }
+  })
+}
+
 test "every command refuses a wrong date or host" with scenarios {
   command = each(
     "check p",

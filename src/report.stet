@@ -85,20 +85,26 @@ pub fn meeting(playoffs: Bracket, first: Str, second: Str) -> Text {
   }
 }
 
-pub fn scheduled_games(playoffs: Bracket) -> Text {
-  games = schedule.fixtures(playoffs)
+// Lists the games that one team could play in, or else all of them.
+pub fn scheduled_games(playoffs: Bracket, typed: Str?) -> Text {
+  team = typed.map(name => team_named(playoffs, name))
+  if team is some(name) and meetings.defeat(playoffs, name) is not none {
+    return road_ahead(playoffs, name)
+  }
+
+  games = team.map(name => schedule.fixtures_of(playoffs, name)) else schedule.fixtures(playoffs)
   if games.is_empty() { return "No games are scheduled.\n" }
-  games.map(game => "{schedule_line(game)}\n").join("")
+  games.map(game => "{schedule_line(game, team)}\n").join("")
 }
 
-fn schedule_line(game: Fixture) -> Text {
+fn schedule_line(game: Fixture, team: Str? = none) -> Text {
   series = game.series
   date: Text = game.date().map(known => "{known}") else "No date"
   var text = "{date}, {series.title}, game {game.number}"
   if series.score.could_end_before(game.number) { text.add(" (if necessary)") }
 
-  top = either_of(series.top.survivors())
-  bottom = either_of(series.bottom.survivors())
+  top = either_of(game.teams(:top, team))
+  bottom = either_of(game.teams(:bottom, team))
   text.add(": {top} v {bottom}")
   if series.host(game.number) is some(side) {
     text.add(", hosted by {if side is :top { top } else { bottom }}")

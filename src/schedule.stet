@@ -1,13 +1,28 @@
 // The games that are still to come, and their order.
 import ./bracket { Bracket, Series, has_series, survives }
 import ./calendar { GameDate }
-import ./score { can_be_played }
+import ./score { Side, can_be_played }
 import ./tonight { is_under_way }
 
 // One game of a series. The first is number 1.
 pub data Fixture { series: read Series, number: Int }
 
 pub fn Fixture.date(self) -> GameDate? { @series.date(@number) }
+
+// Returns who could play on one side of the game. If `chosen` could, it's the only one shown.
+pub fn Fixture.teams(self, side: Side, chosen: Str?) -> List<Text> {
+  claim every team: Text {
+    result.has(team)
+      == if chosen is some(own) and survives(@series.side(side), own) {
+        team == own
+      } else {
+        survives(@series.side(side), team)
+      }
+  }
+
+  teams = @series.side(side).survivors()
+  if chosen is some(own) and teams.has(own) { [own] } else { teams }
+}
 
 // The game is the next one of a series that's under way.
 pub spec fn is_next(series: Series, number: Int) -> Bool {
@@ -37,6 +52,17 @@ pub fn fixtures(playoffs: Bracket) -> List<Fixture> {
   }
 
   down_the_bracket(playoffs).sorted_by(game => calendar.sort_key(game.date()))
+}
+
+// Returns the part of the schedule that a team could play in.
+pub fn fixtures_of(playoffs: Bracket, team: Str) -> List<Fixture> {
+  from playoffs
+  claim result == fixtures(playoffs)
+    .filter(game => survives(game.series.top, team) or survives(game.series.bottom, team))
+
+  fixtures(playoffs).filter(
+    game => game.series.top.survivors().has(team) or game.series.bottom.survivors().has(team)
+  )
 }
 
 fn down_the_bracket(playoffs: Bracket) -> List<Fixture> {

@@ -15,13 +15,14 @@ fn expect_same_answers(season: Model) {
   answers = Answers.of(season)
   expect report.summary(playoffs) == answers.check()
   expect report.opponents(playoffs, none) == answers.all_opponents()
-  expect report.scheduled_games(playoffs) == answers.schedule()
+  expect report.scheduled_games(playoffs, none) == answers.schedule(none)
   for only_elimination in [false, true] {
     expect report.tonights_games(playoffs, only_elimination) == answers.tonight(only_elimination)
   }
 
   for a in 0..season.team_count {
     expect report.opponents(playoffs, names[a]) == answers.opponents(a)
+    expect report.scheduled_games(playoffs, names[a]) == answers.schedule(a)
     for b in 0..season.team_count {
       if a != b {
         expect report.meeting(playoffs, names[a], names[b]) == answers.meet(a, b)
