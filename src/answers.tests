@@ -85,7 +85,7 @@ pub fn Answers.meet(self, a: Int, b: Int) -> Text {
 
 // A line of the schedule. `highest` is the first team in its series, which places it in the
 // bracket.
-data Line { when: When?, highest: Int, text: Text }
+data Line { when: When?, highest: Int, index: Int, is_next: Bool, text: Text }
 
 fn Answers.lines(self, chosen: Int?) -> List<Line> {
   var lines = List<Line>()
@@ -113,7 +113,7 @@ fn Answers.lines(self, chosen: Int?) -> List<Line> {
         text.add(", hosted by {if is_top { top } else { bottom }}")
       }
 
-      lines.push(Line { when, highest: tops[0], text })
+      lines.push(Line { when, highest: tops[0], index, is_next, text })
     }
   }
 
@@ -130,11 +130,23 @@ pub fn Answers.schedule(self, chosen: Int?) -> Text {
   lines.map(line => "{line.text}\n").join("")
 }
 
-pub fn Answers.tonight(self, only_elimination: Bool) -> Text {
+pub fn Answers.tonight(self, only_elimination: Bool, date: Int? = none) -> Text {
   if @champion() is some(team) { return "No games are left. {team} are the champions.\n" }
 
+  var open = @season.open_series(), awaiting = ""
+  if date is some(day) {
+    open.clear()
+    for line in @lines(none) {
+      if line.is_next and line.when?.day == day {
+        open.push((line.index, @season.teams_in(line.index) else panic("the series is under way")))
+      } else if (line.when?.day else day) <= day {
+        awaiting.add("  {line.text}\n")
+      }
+    }
+  }
+
   var previews = List<Text>()
-  for (index, teams) in @season.open_series() {
+  for (index, teams) in open {
     wins = @season.series[index].wins
     var text = "{@season.heading(index)}: {names[teams.top]} v {names[teams.bottom]}"
     text.add(", game {wins.top + wins.bottom + 1}.")
@@ -166,6 +178,8 @@ pub fn Answers.tonight(self, only_elimination: Bool) -> Text {
     previews.push(text)
   }
 
+  if not awaiting.is_empty() { previews.push("Awaiting results or dates:\n{awaiting}") }
+  if previews.is_empty() and not only_elimination { return "No games are left on that date.\n" }
   if previews.is_empty() { "There are no elimination games.\n" } else { previews.join("\n") }
 }
 

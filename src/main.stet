@@ -2,6 +2,7 @@
 import cli
 import io
 import system
+import time { Date }
 import ./bracket { Bracket }
 import ./drawing
 import ./notation
@@ -24,6 +25,7 @@ type Command =
 
 data Tonight {
   elimination: Bool,  // list only the elimination games
+  date: Date?,        // preview only this day's games, and list those awaiting results or dates
 }
 
 data Record {
@@ -31,6 +33,10 @@ data Record {
 }
 
 Options is cli.Cli { command as "COMMAND" }
+Tonight is cli.Cli { date as "--date YYYY-MM-DD" }
+
+// The day is whichever one the researcher gives. Only the wait for another `record` is timed.
+claim never uses Clock except [io.update]
 
 // There's one way to change a file, and only `run` leads to it.
 claim never uses files except [io.read_text, io.update]
@@ -85,7 +91,7 @@ fn run(command: Command) -> Text {
     :opponents(file, team) => report.opponents(load(file), team)
     :meet(file, team, other) => report.meeting(load(file), team, other)
     :schedule(file, team) => report.scheduled_games(load(file), team)
-    :tonight(file, options) => report.tonights_games(load(file), options.elimination)
+    :tonight(file, options) => report.tonights_games(load(file), options.elimination, options.date)
     :record(file, winner, loser, options) =>
       record(file, GameResult { winner, loser, number: options.game })
   }

@@ -290,6 +290,88 @@ test "a team's schedule has it alone on its side, and follows the results" with 
   })
 }
 
+test "tonight can preview one day, and lists what's awaiting results or dates" with scenarios {
+  with_example(() => {
+    write_file("p", dated)
+    matinee = """
+      Round 1, best of 3: Thunder v Suns, game 1.
+        Date: Sun 2027-04-25 13:00.
+        Hosted by Suns.
+        If Thunder win: Thunder lead 1-0.
+        If Suns win: Suns lead 1-0.
+
+      """
+    rest = """
+      Round 1, best of 5: Knicks v Heat, game 4. Knicks lead 2-1.
+        Date: Sun 2027-04-25 19:30.
+        Hosted by Heat.
+        Elimination game for Heat.
+        If Knicks win: Knicks take the series 3-1, and Heat are out.
+          Knicks go on to play Celtics (East).
+        If Heat win: The series is tied 2-2.
+
+      Awaiting results or dates:
+        No date, Round 1, game 2: Nuggets v Lakers
+
+      """
+    expect run_command("tonight p --date 2027-04-25").stdout == "{matinee}\n{rest}"
+    expect run_command("tonight p --date 2027-04-25 --elimination").stdout == rest
+  })
+}
+
+test "a game isn't previewed while an earlier result is missing" with scenarios {
+  with_example(() => {
+    write_file(
+      "p",
+      """
+        Semi = [Aces, Storm] best of 3 on (2027-09-19, 2027-09-21, 2027-09-24) (Aces, Aces)
+        [Semi, Lynx] best of 3
+          on (2027-09-23, 2027-09-25 15:00, 2027-09-27)
+          home (Lynx, 1-1-1)  # the better record
+
+        """,
+    )
+    expect run_command("record p Aces Lynx").stdout
+      == "Recorded: Aces beat Lynx in game 1 (Final).\nAces lead 1-0.\n"
+    expect run_command("tonight p --date 2027-09-27 --elimination").stdout == """
+      Awaiting results or dates:
+        Sat 2027-09-25 15:00, Final, game 2: Aces v Lynx, hosted by Aces
+        Mon 2027-09-27, Final, game 3 (if necessary): Aces v Lynx, hosted by Lynx
+
+      """
+  })
+}
+
+test "a day with nothing left says so" with scenarios {
+  (results, flag, message) = each(
+    ("(A)", "", "No games are left on that date."),
+    ("(A)", "--elimination", "There are no elimination games."),
+    ("(A, A)", "--elimination", "No games are left. A are the champions."),
+  )
+
+  with_example(() => {
+    write_file("p", "[A, B] best of 3 on (2027-04-18, 2027-04-20) {results}")
+    expect run_command("tonight p --date 2027-04-18 {flag}")
+      == CommandResult { stdout: "{message}\n" }
+  })
+}
+
+test "a bad --date exits with 2" with scenarios {
+  date = each(
+    "2027-02-29",
+    "2027-4-25",
+    "'2027-04-25 19:30'",
+    "2027-04-25T00:00:00Z",
+    "20270425",
+    "today",
+    "''",
+    "",
+  )
+  with_example(() => {
+    expect run_command("tonight p --date {date}") is CommandResult { exit_code: 2, stdout: "", .. }
+  })
+}
+
 test "every command refuses a wrong date or host" with scenarios {
   command = each(
     "check p",

@@ -1,4 +1,5 @@
 // Answers the researchers' questions in words.
+import time { Date }
 import ./bracket { Bracket, Series, is_entered }
 import ./meetings
 import ./schedule { Fixture }
@@ -113,19 +114,35 @@ fn schedule_line(game: Fixture, team: Str? = none) -> Text {
   text
 }
 
-pub fn tonights_games(playoffs: Bracket, only_elimination: Bool) -> Text {
+pub fn tonights_games(playoffs: Bracket, only_elimination: Bool, date: Date? = none) -> Text {
   if playoffs.winner() is some(champion) {
     return "No games are left. {champion} are the champions.\n"
   }
 
-  games = if only_elimination {
+  var games = if only_elimination {
     tonight.elimination_games(playoffs)
   } else {
     tonight.games(playoffs)
   }
 
-  if games.is_empty() { return "There are no elimination games.\n" }
-  games.map(game => preview(game)).join("\n")
+  var awaiting = List<Fixture>()
+  if date is some(day) {
+    games = schedule.games_on(games, day)
+    awaiting = schedule.awaiting(playoffs, day)
+  }
+
+  var blocks = games.map(game => preview(game))
+  if not awaiting.is_empty() {
+    lines = awaiting.map(game => "  {schedule_line(game)}\n").join("")
+    blocks.push("Awaiting results or dates:\n{lines}")
+  }
+
+  if not blocks.is_empty() { return blocks.join("\n") }
+  if only_elimination {
+    "There are no elimination games.\n"
+  } else {
+    "No games are left on that date.\n"
+  }
 }
 
 fn preview(game: Game) -> Text {

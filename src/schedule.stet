@@ -1,8 +1,9 @@
 // The games that are still to come, and their order.
+import time { Date }
 import ./bracket { Bracket, Series, has_series, survives }
 import ./calendar { GameDate }
 import ./score { Side, can_be_played }
-import ./tonight { is_under_way }
+import ./tonight { Game, is_under_way }
 
 // One game of a series. The first is number 1.
 pub data Fixture { series: read Series, number: Int }
@@ -63,6 +64,41 @@ pub fn fixtures_of(playoffs: Bracket, team: Str) -> List<Fixture> {
   fixtures(playoffs).filter(
     game => game.series.top.survivors().has(team) or game.series.bottom.survivors().has(team)
   )
+}
+
+// Returns those of tonight's games that are on this day, in the schedule's order.
+pub fn games_on(take games: List<Game>, day: Date) -> List<Game> {
+  claim every series: Series {
+    result.count(game => game.series == series)
+      == if series.date(series.score.games_played() + 1)?.day == day {
+        (old games).count(game => game.series == series)
+      } else {
+        0
+      }
+  }
+
+  claim every game in result { (old games).has(game) }
+
+  games.filter(game => game.date()?.day == day).sorted_by(game => calendar.sort_key(game.date()))
+}
+
+// Returns the part of the schedule that has no date, or is due by this day but can't be previewed.
+pub fn awaiting(playoffs: Bracket, day: Date) -> List<Fixture> {
+  from playoffs
+  claim every series: Series, number: Int {
+    result.count(game => game.series == series and game.number == number) == Int(
+      has_series(playoffs, series) and is_listed(series, number) and match series.date(number) {
+        some(date) => date.day < day or (date.day == day and not is_next(series, number))
+        none => true
+      }
+    )
+  }
+
+  fixtures(playoffs).filter(game => {
+    date = game.date() else return true
+    is_playable = game.series.has_both_teams() and game.number == game.series.score.next_game()
+    if is_playable { date.day < day } else { date.day <= day }
+  })
 }
 
 fn down_the_bracket(playoffs: Bracket) -> List<Fixture> {

@@ -1,4 +1,6 @@
 // Plays generated playoffs through the file's text, and compares the answers with a plain model.
+import time { Date }
+import ./almanac
 import ./answers { Answers }
 import ./drawing
 import ./model { Model, Plan, Position, names }
@@ -62,6 +64,23 @@ test "whole playoffs agree with the model" (plan: Plan, steps: List<Step>) {
   for step in steps { take_step(edit season, step) }
   while not season.open_series().is_empty() { take_step(edit season, :next_game(0, true)) }
   expect report.summary(results.load(season.file())).contains("Champions: ")
+}
+
+test "each day's games agree with the model" (plan: Plan, steps: List<Step>) {
+  var season = Model.of(plan)
+  for step in steps.first_items(5) { take_step(edit season, step) }
+
+  playoffs = results.load(season.file())
+  answers = Answers.of(season)
+  last_day =
+    season.series.flat_map(series => series.dates.filter_map(date => date?.day)).max() else 0
+  for day in 0..=last_day + 1 {
+    date = Date.parse(almanac.day_text(day))
+    for only_elimination in [false, true] {
+      expect report.tonights_games(playoffs, only_elimination, date)
+        == answers.tonight(only_elimination, day)
+    }
+  }
 }
 
 // Unicode's line breaks. Some editor shows each of these as the end of a line.

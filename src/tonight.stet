@@ -1,5 +1,6 @@
 // The games that can be played next: one in each series that has both its teams and isn't over.
 import ./bracket { Bracket, Series, has_advanced, has_series, is_eliminated, is_settled, survives }
+import ./calendar { GameDate }
 import ./score { Side }
 
 // The series that a winner goes on to, and the side that it will face there.
@@ -12,6 +13,8 @@ pub fn Game.team(self, side: Side) -> Str {
 }
 
 pub fn Game.has_team(self, team: Str) -> Bool { team == @top or team == @bottom }
+
+pub fn Game.date(self) -> GameDate? { @series.date(@series.score.next_game()) }
 
 pub spec fn open_series_count(playoffs: Bracket) -> Int {
   match playoffs {
