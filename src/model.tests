@@ -127,7 +127,7 @@ fn Model.set_hosts(edit self, index: Int, hosting: Hosting) {
 }
 
 // Returns the days of the games that are played or possible, in each series that leads to this one.
-pub fn Model.days_before(self, index: Int) -> List<Int> {
+fn Model.days_before(self, index: Int) -> List<Int> {
   var days = List<Int>()
   for node in [@series[index].from.top, @series[index].from.bottom] {
     if node < @team_count { continue }
@@ -135,6 +135,31 @@ pub fn Model.days_before(self, index: Int) -> List<Int> {
     days += @days_before(node - @team_count)
     for game, date in earlier.dates {
       if date is some(when) and earlier.endings().any(games => game < games) { days.push(when.day) }
+    }
+  }
+
+  days
+}
+
+pub fn Model.has_days_in_order(self) -> Bool {
+  for index, series in @series {
+    var earlier = @days_before(index)
+    for day in series.dates.filter_map(date => date?.day) {
+      if earlier.any(other => other >= day) { return false }
+      earlier.push(day)
+    }
+  }
+
+  true
+}
+
+// Returns the day of each dated game that a team has played.
+pub fn Model.days_played(self, team: Int) -> List<Int> {
+  var days = List<Int>()
+  for index, series in @series {
+    if @teams_in(index) is some(teams) and (team == teams.top or team == teams.bottom) {
+      days += series.dates.first_items(series.wins.top + series.wins.bottom)
+        .filter_map(date => date?.day)
     }
   }
 

@@ -1,6 +1,6 @@
 // Plays generated playoffs through the file's text, and compares the answers with a plain model.
 import time { Date }
-import ./almanac
+import ./almanac { When }
 import ./answers { Answers }
 import ./drawing
 import ./model { Model, Plan, Position, names }
@@ -8,6 +8,7 @@ import ./picture
 import ./recording { GameResult }
 import ./report { Refusal }
 import ./results
+import ./words
 
 // Either the next game of an open series, or a result between any two teams.
 type Step = next_game(Position, Bool) | any_result(Position, Position)
@@ -83,6 +84,37 @@ test "each day's games agree with the model" (plan: Plan, steps: List<Step>) {
   }
 }
 
+type Shift = Int where -4 <= it <= 2
+
+test "a moved game is refused if it's out of order, or else nobody plays twice in a day" (
+  plan: Plan,
+  moved: Position,
+  shift: Shift,
+  steps: List<Step>,
+) {
+  var season = Model.of(plan), dated = List<(Int, Int, When)>()
+  for index, series in season.series {
+    for game, date in series.dates {
+      if date is some(when) { dated.push((index, game, when)) }
+    }
+  }
+
+  if dated.is_empty() { return }
+  (index, game, when) = dated[moved % dated.size]
+  season.series[index].dates[game] = When { ..when, day: when.day + shift }
+  if not season.has_days_in_order() {
+    expect results.load(season.file()) fails words.Mistake { .. }
+    return
+  }
+
+  for step in steps.first_items(5) { take_step(edit season, step) }
+  while not season.open_series().is_empty() { take_step(edit season, :next_game(moved, true)) }
+  for team in 0..season.team_count {
+    days = season.days_played(team)
+    expect Set.of(days).size == days.size
+  }
+}
+
 // Unicode's line breaks. Some editor shows each of these as the end of a line.
 table LineEnd | text: Str  | must_work: Bool {
   unix        | "\n"       | true
@@ -117,6 +149,7 @@ test "however a file's lines end, it means the same or is refused" (
 }
 
 const example: [u8] = embed "../examples/playoffs.txt"
+const dated_example: [u8] = embed "../examples/dated.txt"
 
 table Damage | text: Str {
   nothing    | ""
@@ -134,10 +167,15 @@ table Damage | text: Str {
   accent     | "\u{301}"
   digit      | "9"
   bye        | "bye"
+  hyphen     | "-"
+  unknown    | "?"
+  dates      | " on ("
+  hosts      | " home ("
 }
 
 test "a damaged file is refused, or else every command can use it" (changes: List<(u16, Damage)>) {
-  var file: Text = example.utf8() else panic("the example is text")
+  (original, loser) = each((example, "Celtics"), (dated_example, "Heat"))
+  var file: Text = original.utf8() else panic("the example is text")
   var characters = file.char_list().map(c => "{c}")
   for (position, damage) in changes.first_items(3) {
     characters[Int(position) % characters.size] = damage.text
@@ -147,8 +185,8 @@ test "a damaged file is refused, or else every command can use it" (changes: Lis
   playoffs = results.load(file) catch _ { return }
   expect drawing.draw(playoffs).lines().size == 2 * playoffs.teams().size - 1
   _ = report.opponents(playoffs, none)
+  _ = report.scheduled_games(playoffs, none)
   _ = report.tonights_games(playoffs, false)
-  _ = recording.record(file, GameResult { winner: "Knicks", loser: "Celtics" }) catch Refusal(_) {
-    return
-  }
+  _ = report.tonights_games(playoffs, false, Date.of(2027, 4, 25))
+  _ = recording.record(file, GameResult { winner: "Knicks", loser }) catch Refusal(_) { return }
 }
