@@ -203,7 +203,10 @@ pub fn Bracket.last_dated_game(self) -> DatedGame? {
       // A series' own games come after all those that lead to it.
       dates = series.dates.first_items(series.score.most_games())
       for at, date in reverse dates {
+        invariant every later in at..dates.size { series.dates[later] is none }
+
         if date is some(known) {
+          prove is_over_before(series.top, known.day) and is_over_before(series.bottom, known.day)
           return DatedGame { day: known.day, title: series.title, number: at + 1 }
         }
       }
@@ -219,6 +222,11 @@ pub spec fn is_before(game: DatedGame?, day: Date) -> Bool {
 
 pub fn later_of(take a: DatedGame?, take b: DatedGame?) -> DatedGame? {
   if a is some(first) and b is some(second) and second.day > first.day { b } else { a else b }
+}
+
+proof fn stays_over(bracket: Bracket, day: Date, later: Date) {
+  about is_over_before(bracket, day), is_over_before(bracket, later)
+  claim if is_over_before(bracket, day) and day <= later { is_over_before(bracket, later) }
 }
 
 proof fn only_entrants_are_eliminated(bracket: Bracket, team: Str) {

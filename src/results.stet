@@ -1,6 +1,7 @@
 // Checks a file's dates and results by playing it in order, which turns its pairings into a
 // bracket.
-import ./bracket { Bracket, DatedGame, Series, all_follow, later_of }
+import time { Date }
+import ./bracket { Bracket, DatedGame, Series, all_follow, is_before, is_over_before, later_of }
 import ./calendar { GameDate, are_in_order }
 import ./hosting { Hosts }
 import ./notation { Entry, Pairing }
@@ -64,6 +65,17 @@ fn check_dates(pairing: Pairing, title: Str, top: Bracket, bottom: Bracket) -> L
 
   var latest = later_of(top.last_dated_game(), bottom.last_dated_game())
   for at, written in pairing.dates {
+    invariant at <= pairing.length
+    invariant are_in_order(dates[..at])
+      and all_follow(dates[..at], top)
+      and all_follow(dates[..at], bottom)
+    invariant every day: Date {
+      is_before(latest, day)
+        == (is_over_before(top, day) and is_over_before(bottom, day) and every earlier in 0..at {
+          if dates[earlier] is some(known) { known.day < day }
+        })
+    }
+
     if at >= pairing.length {
       fail Mistake { at: written.at, message: "a best of {pairing.length} has no game {at + 1}" }
     }

@@ -1,7 +1,7 @@
 // What a file's results, dates and hosts mean, and which are allowed. Only claims use this, and it
 // counts the results as they were written, where results.stet plays them one at a time.
 import time { Date }
-import ./bracket { Bracket }
+import ./bracket { Bracket, is_over_before }
 import ./calendar { GameDate, are_in_order }
 import ./hosting { Hosts }
 import ./notation { Entry, Pairing }
@@ -152,5 +152,12 @@ pub spec fn is_bracket_of(entry: Entry, playoffs: Bracket) -> Bool {
       and series.score.length == pairing.length
       and series.score.top == wins(pairing.results, :top, winner(pairing.top))
       and series.score.bottom == wins(pairing.results, :bottom, winner(pairing.bottom))
+  }
+}
+
+proof fn bracket_ends_when_the_file_does(entry: Entry, playoffs: Bracket, day: Date) {
+  about is_bracket_of(entry, playoffs), ends_before(entry, day)
+  claim if is_bracket_of(entry, playoffs) {
+    ends_before(entry, day) == is_over_before(playoffs, day)
   }
 }

@@ -1,6 +1,6 @@
 // The games that are still to come, and their order.
 import time { Date }
-import ./bracket { Bracket, Series, has_series, survives }
+import ./bracket { Bracket, Series, has_series, is_entered, is_over_before, is_settled, survives }
 import ./calendar { GameDate }
 import ./score { Side, can_be_played }
 import ./tonight { Game, is_under_way }
@@ -68,9 +68,10 @@ pub fn fixtures_of(playoffs: Bracket, team: Str) -> List<Fixture> {
 
 // Returns those of tonight's games that are on this day, in the schedule's order.
 pub fn games_on(take games: List<Game>, day: Date) -> List<Game> {
+  proved require every game in games { game.series.score.winner() is none }
   claim every series: Series {
     result.count(game => game.series == series)
-      == if series.date(series.score.games_played() + 1)?.day == day {
+      == if series.score.winner() is none and series.date(series.score.next_game())?.day == day {
         (old games).count(game => game.series == series)
       } else {
         0
@@ -103,11 +104,33 @@ pub fn awaiting(playoffs: Bracket, day: Date) -> List<Fixture> {
 
 fn down_the_bracket(playoffs: Bracket) -> List<Fixture> {
   from playoffs
+  claim every series: Series, number: Int {
+    result.count(game => game.series == series and game.number == number)
+      == Int(has_series(playoffs, series) and is_listed(series, number))
+  }
+
+  claim every game in result {
+    every team: Text {
+      if survives(game.series.top, team) or survives(game.series.bottom, team) {
+        survives(playoffs, team)
+      }
+    }
+  }
 
   match playoffs {
     :team(_) => []
     :bye(inner) => down_the_bracket(inner)
     :series(series) => {
+      // A series can't get its games from two of these three places.
+      prove every other: Series {
+        Int(series == other)
+            + Int(has_series(series.top, other))
+            + Int(has_series(series.bottom, other))
+          <= 1
+      } by {
+        bracket.series_has_one_place(series, other)
+      }
+
       if series.score.winner() is not none { return [] }
       down_the_bracket(series.top) + games_left(series) + down_the_bracket(series.bottom)
     }
@@ -116,6 +139,11 @@ fn down_the_bracket(playoffs: Bracket) -> List<Fixture> {
 
 fn games_left(series: Series) -> List<Fixture> {
   from series
+  proved require series.score.winner() is none
+  claim every game in result { game.series == series }
+  claim every number: Int {
+    result.count(game => game.number == number) == Int(is_listed(series, number))
+  }
 
   next = series.score.next_game()
   var games = List<Fixture>()
@@ -124,8 +152,50 @@ fn games_left(series: Series) -> List<Fixture> {
   }
 
   for at in next - 1..min(series.dates.size, series.score.length) {
+    invariant every number: Int {
+      games.count(game => game.number == number)
+        == Int(is_listed(series, number) and (number <= at or series.date(number) is none))
+    }
+
     if series.dates[at] is not none { games.push(Fixture { series, number: at + 1 }) }
   }
 
   games
+}
+
+proof fn nothing_is_listed_once_settled(part: Bracket, series: Series, number: Int) {
+  about has_series(part, series), is_listed(series, number)
+  claim if is_settled(part) and has_series(part, series) { not is_listed(series, number) }
+}
+
+// The game is dated this day, and it has been played or still could be.
+spec fn is_on(series: Series, number: Int, day: Date) -> Bool {
+  (number <= series.score.games_played() or can_be_played(series.score, number))
+    and series.date(number)?.day == day
+}
+
+// The team has a game on this day, or would if it got that far.
+spec fn may_play(playoffs: Bracket, team: Str, series: Series, number: Int, day: Date) -> Bool {
+  has_series(playoffs, series)
+    and (is_entered(series.top, team) or is_entered(series.bottom, team))
+    and is_on(series, number, day)
+}
+
+proof fn nothing_is_on_once_over(part: Bracket, series: Series, number: Int, day: Date) {
+  about has_series(part, series), is_on(series, number, day)
+  claim if is_over_before(part, day) and has_series(part, series) { not is_on(series, number, day) }
+}
+
+// However the playoffs go, no team has two games dated the same day.
+pub proof fn nobody_plays_twice_in_a_day(
+  playoffs: Bracket,
+  team: Str,
+  day: Date,
+  a: Fixture,
+  b: Fixture,
+) {
+  claim if may_play(playoffs, team, a.series, a.number, day)
+      and may_play(playoffs, team, b.series, b.number, day) {
+    a.series == b.series and a.number == b.number
+  }
 }

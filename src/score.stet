@@ -32,6 +32,12 @@ spec fn can_reach(score: Score, top: Int, bottom: Int) -> Bool {
 pub spec fn can_be_played(score: Score, number: Int) -> Bool {
   claim result == (score.winner() is none and score.games_played() < number <= score.length)
 
+  // One way to get there is for the top side to win all that it can without clinching.
+  spec most = min(score.length / 2, number - 1 - score.bottom)
+  prove if score.winner() is none and score.games_played() < number <= score.length {
+    can_reach(score, most, number - 1 - most)
+  }
+
   any top: Int, bottom: Int {
     can_reach(score, top, bottom)
       and top + bottom == number - 1
@@ -85,6 +91,8 @@ pub fn Score.could_end_before(self, number: Int) -> Bool {
   }
 
   // The quickest end is that the leader wins every game.
+  prove can_reach(self, @wins_needed(), @bottom) or @winner() == :bottom
+  prove can_reach(self, @top, @wins_needed()) or @winner() == :top
   @wins_needed() + min(@top, @bottom) < number
 }
 
