@@ -141,6 +141,12 @@ pub fn Series.has_both_teams(self) -> Bool {
 
 // Returns the date of the game with this number, if it's known. The first is number 1.
 pub fn Series.date(self, number: Int) -> GameDate? {
+  claim every at, written in @dates {
+    if number == at + 1 { result == written }
+  }
+
+  claim if number < 1 or number > @dates.size { result is none }
+
   if 1 <= number <= @dates.size { @dates[number - 1] } else { none }
 }
 

@@ -24,8 +24,15 @@ pub fn GameDate.parse(text: Str) -> GameDate? {
   GameDate { day, time: try TimeOfDay.parse(clock) }
 }
 
-// Sorts games by day and then by time. One with no time comes last in its day, and one with no date
+// Games go by day and then by time. One with no time comes last in its day, and one with no date
 // comes last of all.
+pub spec fn goes_before(a: GameDate?, b: GameDate?) -> Bool {
+  first = a else return false
+  second = b else return true
+  if first.day != second.day { return first.day < second.day }
+  first.time is some(start) and if second.time is some(other) { start < other } else { true }
+}
+
 pub fn sort_key(date: GameDate?) -> (Int, Int) {
   last = Int.max_value()
   known = date else return (last, last)

@@ -1,7 +1,7 @@
 // The games that are still to come, and their order.
 import time { Date }
 import ./bracket { Bracket, Series, has_series, is_entered, is_over_before, is_settled, survives }
-import ./calendar { GameDate }
+import ./calendar { GameDate, goes_before }
 import ./score { Side, can_be_played }
 import ./tonight { Game, is_under_way }
 
@@ -49,6 +49,12 @@ pub fn fixtures(playoffs: Bracket) -> List<Fixture> {
       if survives(game.series.top, team) or survives(game.series.bottom, team) {
         survives(playoffs, team)
       }
+    }
+  }
+
+  claim every later in 0..result.size {
+    every earlier in 0..later {
+      not goes_before(result[later].date(), result[earlier].date())
     }
   }
 
