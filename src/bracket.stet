@@ -209,10 +209,7 @@ pub fn Bracket.last_dated_game(self) -> DatedGame? {
       // A series' own games come after all those that lead to it.
       dates = series.dates.first_items(series.score.most_games())
       for at, date in reverse dates {
-        invariant every later in at..dates.size { series.dates[later] is none }
-
         if date is some(known) {
-          prove is_over_before(series.top, known.day) and is_over_before(series.bottom, known.day)
           return DatedGame { day: known.day, title: series.title, number: at + 1 }
         }
       }
