@@ -1,8 +1,8 @@
 # bracket
 
 Keeps a knockout playoff in one text file. It checks the results, advances the winners, draws the
-bracket, says who can still meet whom and what tonight's games decide, and records new results
-without touching your comments.
+bracket, says who can still meet whom, who plays when and where, and what tonight's games decide,
+and records new results without touching your comments.
 
 Build it with `stet build`, which writes the program to `tmp/main`. The examples call it `bracket`.
 
@@ -43,6 +43,24 @@ Finals = [East, West] best of 7
   don't match `I` and `i`.
 - Put a name in double quotes if it has any of `[ ] ( ) , = #`, as in `"Miami (OH)"`.
 
+### Dates and hosts
+
+Between its length and its results, a series may have dates, hosts or both, in that order:
+
+```
+[Celtics, Heat] best of 5
+  on (2027-04-18 19:30, 2027-04-20, ?, 2027-04-25)
+  home (Celtics, 2-2-1) (1-0, Heat)
+```
+
+- Dates count from game 1, even with an opening score, and may stop short. Each is YYYY-MM-DD with
+  an optional 24-hour HH:MM, or `?` if it's unknown.
+- Each day has to be later than its series' earlier ones, and than every game that's been played or
+  is still possible in any series that leads to it. So a round can move up after a sweep.
+- The named team hosts the first run of games, the other side the next, and so on. It has to have
+  reached the series, and the runs have to total the length.
+- Separators, comments and case work as in results. A bye has no dates or hosts.
+
 ## Commands
 
 | Command | What it does |
@@ -51,7 +69,8 @@ Finals = [East, West] best of 7
 | `bracket draw FILE` | Draws the bracket |
 | `bracket opponents FILE [TEAM]` | Lists who a team, or each surviving team, could play in each series |
 | `bracket meet FILE TEAM OTHER` | Names the one series in which two teams could meet |
-| `bracket tonight FILE [--elimination]` | Says what the next game of each series decides, or just each elimination game |
+| `bracket schedule FILE [TEAM]` | Lists the dated games that may still be played, or those that a team could play in, and then each next game that has no date |
+| `bracket tonight FILE [--elimination] [--date YYYY-MM-DD]` | Says what the next game of each series decides, or just each elimination game. With `--date`, previews only that day's, and lists the games that await results or dates |
 | `bracket record FILE WINNER LOSER [--game N]` | Adds a result. With `--game`, it has to be that game, so two people can't both enter it |
 
 ```
@@ -96,6 +115,30 @@ Celtics take the series 4-1, and Knicks are out.
 Celtics go on to play Thunder, Nuggets or Trail Blazers (Finals).
 ```
 
+With [examples/dated.txt](examples/dated.txt):
+
+```
+$ bracket schedule dated.txt Knicks
+Sun 2027-04-25 19:30, Round 1, game 4: Knicks v Heat, hosted by Heat
+Tue 2027-04-27, Round 1, game 5 (if necessary): Knicks v Heat, hosted by Knicks
+Thu 2027-04-29, East, game 1: Celtics v Knicks, hosted by Celtics
+Sat 2027-05-01, East, game 2: Celtics v Knicks, hosted by Knicks
+Mon 2027-05-03, East, game 3 (if necessary): Celtics v Knicks, hosted by Celtics
+Sun 2027-05-09 20:00, Finals, game 1: Knicks v Thunder, Suns, Nuggets or Lakers
+
+$ bracket tonight dated.txt --date 2027-04-25 --elimination
+Round 1, best of 5: Knicks v Heat, game 4. Knicks lead 2-1.
+  Date: Sun 2027-04-25 19:30.
+  Hosted by Heat.
+  Elimination game for Heat.
+  If Knicks win: Knicks take the series 3-1, and Heat are out.
+    Knicks go on to play Celtics (East).
+  If Heat win: The series is tied 2-2.
+
+Awaiting results or dates:
+  No date, Round 1, game 2: Nuggets v Lakers
+```
+
 It exits with 1 for a mistake in the file or a request that's refused, with 2 for a wrong command
 line or a file that can't be read or saved, and with 3 if its output was lost. After a 3 from
 `record`, the result has been saved.
@@ -104,16 +147,17 @@ line or a file that can't be read or saved, and with 3 if its output was lost. A
 
 ### Proved
 
-The proofs begin once a file has been parsed into pairs and results, and end before an answer is put
-into words. They hold for every bracket, in any run that doesn't crash.
+The proofs begin once a file has been parsed into pairs, dates, hosts and results, and end before an
+answer is put into words. They hold for every bracket, in any run that doesn't crash.
 
 **Results**
 
-- A parsed file is accepted exactly when all its results are allowed. None comes after its series is
-  decided or, apart from `0-0`, before both teams are known. Each names one of the two teams, or is
-  an opening score that the series could reach.
-- The bracket has the file's teams, byes, series names and lengths. Each side's wins are its part of
-  the opening score, and the games written for its team. No result is passed over or counted twice.
+- A parsed file is accepted exactly when all its results, dates and hosts are allowed. No result
+  comes after its series is decided or, apart from `0-0`, before both teams are known. Each names
+  one of the two teams, or is an opening score that the series could reach.
+- The bracket has the file's teams, byes, series names, lengths, dates and first hosts. Each side's
+  wins are its part of the opening score, and the games written for its team. No result is passed
+  over or counted twice.
 - A series has a winner exactly when one side has won a majority of its scheduled games. A team
   advances only by such wins, or by a bye.
 
@@ -133,6 +177,23 @@ into words. They hold for every bracket, in any run that doesn't crash.
 - A team is at risk exactly when losing the game would put it out. The elimination games are exactly
   those with a team at risk.
 
+**Dates and the schedule**
+
+- Dates are allowed exactly when there are no more of them than games, and each day is later than
+  its series' earlier ones, and than every played or possible game on the way to that series.
+- A host is allowed exactly when it has reached the series, and runs exactly when they're positive
+  and total its length.
+- However the playoffs go, no team has two games dated the same day.
+- The schedule has each dated game that can still be played, and the next game of each series under
+  way. It has each once, and no others. It's in order of day and time, with untimed games last in
+  their day, and undated ones at the end.
+- Each side of a scheduled game is its surviving teams, and none of them is out. A team's schedule
+  is the games that it could play in, with it alone on its side.
+- A game is "if necessary" exactly when its series could end first.
+- `--date` keeps exactly the previews whose game is on that day. The games that are awaiting are
+  exactly the schedule's others that are undated, or on or before that day.
+- The clock is only used inside the library's call that locks and saves a file for `record`.
+
 **Recording**
 
 - In a valid file, a result is taken exactly when its two teams have a game tonight, and any
@@ -146,23 +207,27 @@ into words. They hold for every bracket, in any run that doesn't crash.
 If one of these fails, which would be a bug, the program crashes and leaves the file as it was.
 
 - Before `record` saves, it parses the new text. That has to be a valid file with the same teams,
-  series, results and comments, and one more result: a win for the winner, at the end of its series
-  with the loser. It's proved that nothing is saved without this check. The check itself is tested,
-  on right and wrong edits.
+  series, dates, hosts, results and comments, and one more result: a win for the winner, at the end
+  of its series with the loser. It's proved that nothing is saved without this check. The check
+  itself is tested, on right and wrong edits.
 - No team is on both sides of a series, and no result could stand for both its teams.
 
 ### Only tested
 
 - Parsing the notation, which the proofs above take as given. That includes where a comment ends,
-  which series a name stands for, telling a score from a name, and whether two spellings are the
-  same name.
+  which series a name stands for, telling a score from a name, whether a date or a time is real, and
+  whether two spellings are the same name.
+- Which side hosts a given game, the weekdays, that games at the same time go down the bracket, and
+  the order of the previews for `--date`.
 - What a win would decide: the "If … win" lines of `tonight`, and what `record` announces.
-- The layout of what `record` inserts, and that it passes its own check.
+- The layout of what `record` inserts, and that it passes its own check, whatever the dates and
+  hosts.
 - The titles Final and Round N, the counts that `check` prints, and the drawing.
 - Passing the command line to the proved functions, and putting their answers into words.
 
-The tests play generated playoffs of one to eight teams, with byes, unnamed series and results
-already in the file, against a model that tries every possible future. After each game they compare
-the whole file and every answer, and read the drawing back by following its lines. They also cover
-odd spacing, every kind of line ending, damaged files, several people recording at once, a crash or
-a disk fault during a save, and very wide and very deep brackets.
+The tests play generated playoffs of one to eight teams, with byes, unnamed series, dates, hosts and
+results already in the file, against a model that tries every possible future. After each game they
+compare the whole file and every answer but `--date`'s, and read the drawing back by following its
+lines. Other runs ask about every day with `--date`, or move one game to another day. They also
+cover odd spacing, every kind of line ending, damaged files, several people recording at once, a
+crash or a disk fault during a save, and very wide and very deep brackets.

@@ -1,5 +1,4 @@
-// Checks a file's dates and results by playing it in order, which turns its pairings into a
-// bracket.
+// Checks a file by playing it in order, which turns its pairings into a bracket.
 import time { Date }
 import ./bracket { Bracket, DatedGame, Series, all_follow, is_before, is_over_before, later_of }
 import ./calendar { GameDate, are_in_order }
