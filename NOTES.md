@@ -2,14 +2,12 @@
 
 ## Open questions about the spec
 
-- **With `--date` and `--elimination`, where does that day's other game go?** `--elimination`
-  "filters only the previews", so it's taken to leave `Awaiting results or dates:` as it is. A game
-  whose preview is filtered out isn't shown at all.
-- **What's the schedule of the champions?** They aren't eliminated or unknown, so they get
-  `No games are scheduled.`, and not the answer that `opponents` gives.
-- **Does the date of a game that was never needed still have to be in order?** It's taken that it
-  does: it has to follow its own series' earlier dates, and the series that lead to it. It just
-  doesn't hold up a later round.
+- **Can a series' last game be taken back once a later series depends on it?** The ticket doesn't
+  list this among `undo`'s refusals, but everything else has to stay as written, and every command
+  would then refuse the file. So `undo` refuses, with exit 1 and the line that's in the way, if a
+  later series has results (rule 2), has moved up to a day that the reopened series may need
+  (rule 7), or names the winner as its host. The later results have to be taken back first, or the
+  date or the host edited.
 
 ## Rules that must always hold
 
@@ -25,12 +23,16 @@
    eliminated team.
 9. A game is "if necessary" exactly when its series could end first.
 10. No answer depends on the clock.
+11. `undo` takes back one game, and keeps the file valid. It leaves every other result, date, host
+    and comment as it was written.
+12. After `record` and then `undo` of the same result, every command answers as it did before.
+13. A refused `undo` leaves the file untouched.
 
 ## Other rules that a user would notice
 
-- Every command refuses a file that has a mistake in it, `record` included. Mistakes in the notation
-  are reported before wrong results, hosts or days, so the one that's shown may not be the first in
-  the file.
+- Every command refuses a file that has a mistake in it, `record` and `undo` included. Mistakes in
+  the notation are reported before wrong results, hosts or days, so the one that's shown may not be
+  the first in the file.
 - A file is one fixed knockout, with no reseeding, losers' bracket or third-place game. Its last
   series is the final, even if the file was cut off there.
 - A series' length is odd. A bye has no games.
@@ -44,11 +46,16 @@
 - A series can be written as `(0-0)` before its teams are known, since that's no result.
 - `on` and `home` begin dates and hosts only when a `(` comes next. Anywhere else they're names.
 - `on ()` is allowed, and a `?` counts toward "more dates than games". A `?` takes no time.
+- The date of a game that was never needed still has to follow its own series' earlier dates, and
+  the series that lead to it. It just doesn't hold up a later round.
 - A time has two digits for its hour, from 00:00 to 23:59. There are no time zones.
 - Dates and runs aren't written in quotes. Runs, like scores, may have en dashes. Dates may not.
 - A host can be named as soon as it has reached the series, even if its opponent isn't known.
 - A series is under way once both its teams are known, even at 0-0. `tonight --date` can't preview
   any other, so such a series' game on that day is listed as awaiting results.
+- With `--date`, `--elimination` filters only the previews. A game whose preview is filtered out
+  isn't moved to `Awaiting results or dates:`.
+- The champions' schedule is `No games are scheduled.`
 - A series with no name is called Final or Round N. Rounds are lined up from the final, and a bye
   takes up a round.
 - A team can be paired directly with a later series, with no `bye` written.
@@ -59,6 +66,11 @@
   CR or a word processor's line separator, the file is refused, since that text may be a result.
 - If the `)` after a series' results begins its line, `record` puts the result on a new line above
   it. Otherwise it goes right after the last result.
-- `record` replaces the file. A symbolic link to it still works, but a hard link keeps the old text.
+- `undo` removes one comma with the result, if there is one: the one before it on its line, or else
+  the one after it, or else the one on an earlier line. Empty parentheses stay.
+- `undo` never changes an opening score, even one like `2-0` where only one team has won. Teams
+  whose series stands at `0-0` haven't played each other.
+- `record` and `undo` replace the file. A symbolic link to it still works, but a hard link keeps the
+  old text.
 - Asking about an eliminated team isn't an error: the answer says how it went out.
-- A wrong result is corrected by editing the file.
+- A wrong result that `undo` can't reach is corrected by editing the file.
