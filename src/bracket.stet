@@ -139,6 +139,12 @@ pub fn Series.has_both_teams(self) -> Bool {
   @top.winner() is not none and @bottom.winner() is not none
 }
 
+// Returns whether these are the two teams that have reached the series, in either order.
+pub fn Series.is_between(self, a: Str, b: Str) -> Bool {
+  (some(top), some(bottom)) = (@top.winner(), @bottom.winner()) else return false
+  (top == a and bottom == b) or (top == b and bottom == a)
+}
+
 // Returns the date of the game with this number, if it's known. The first is number 1.
 pub fn Series.date(self, number: Int) -> GameDate? {
   claim every at, written in @dates {

@@ -1,5 +1,5 @@
-// Reads a file back before it's saved, to check that one win was added and nothing else changed.
-// It mustn't use recording.stet's helpers, or one slip could get into both the edit and its check.
+// Reads a file back before it's saved, to check that one win came or went and nothing else changed.
+// It mustn't use the helpers that edit, or one slip could get into both the edit and its check.
 import ./bracket { Bracket, Series }
 import ./notation { Entry, Pairing }
 import ./results
@@ -24,6 +24,13 @@ pub fn adds_one_win(before: Entry, updated: Str, winner: Str, loser: Str) -> Boo
     and is_same_name(added.written.text, winner)
     and ((is_same_name(top, winner) and is_same_name(bottom, loser))
       or (is_same_name(top, loser) and is_same_name(bottom, winner)))
+}
+
+// Returns whether `updated` is a valid file that says all that `text` did, but for that one result.
+pub fn removes_one_win(text: Str, updated: Str, winner: Str, loser: Str) -> Bool {
+  after = notation.parse(updated) catch _ { return false }
+  _ = results.play(after) catch _ { return false }
+  adds_one_win(after, text, winner, loser)
 }
 
 fn is_same_name(a: Str, b: Str) -> Bool { words.key(a) == words.key(b) }

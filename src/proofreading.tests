@@ -69,3 +69,14 @@ test "the right result is rejected if a date or a host has changed, but not if i
     "B",
   )
 }
+
+test "a removal is accepted only if it's that one win, and leaves a valid file" {
+  expect removes_one_win(original, original.replace("B, A)", "B)"), "a", "b")
+  expect not removes_one_win(original, original.replace("B, A)", "B)"), "b", "a")
+
+  wrong = each("(1-0, B, A)", "(1-0)", "(1-0, A)", "(B, A)", "(1-1)", "(1-0, B,,)")
+  expect not removes_one_win(original, original.replace("(1-0, B, A)", wrong), "A", "B")
+
+  hosted = "[[A, B] best of 1 (A), C] best of 1 home (A, 1)"
+  expect not removes_one_win(hosted, hosted.replace("(A)", "()"), "A", "B")
+}

@@ -9,10 +9,11 @@ import ./score { Side }
 import ./tonight { Game }
 import ./words
 
-// The names are as they were typed. If there's a game number, it has to be the next one.
+// The names are as they were typed. If there's a game number, it has to be this game's.
 pub data GameResult { winner: Text, loser: Text, number: Int? = none }
 
-pub data Recorded { text: Text, announcement: Text }
+// A file's new text, and what to say about the change.
+pub data Revision { text: Text, announcement: Text }
 
 // `after` is `before` with something added in one place.
 pub spec fn has_one_insertion(before: [u8], after: [u8]) -> Bool {
@@ -21,7 +22,7 @@ pub spec fn has_one_insertion(before: [u8], after: [u8]) -> Bool {
   }
 }
 
-pub fn record(text: Str, played: GameResult) -> Recorded {
+pub fn record(text: Str, played: GameResult) -> Revision {
   claim if succeeds { has_one_insertion(text.bytes, result.text.bytes) }
 
   // A result is taken exactly when it's the next game of a series under way.
@@ -70,7 +71,7 @@ pub fn record(text: Str, played: GameResult) -> Recorded {
   side: Side = if winner == game.top { :top } else { :bottom }
   sentences = report.outcome(game, side).join("\n")
   headline = "Recorded: {winner} beat {loser} in game {number} ({game.series.title})."
-  Recorded { text: updated, announcement: "{headline}\n{sentences}\n" }
+  Revision { text: updated, announcement: "{headline}\n{sentences}\n" }
 }
 
 proof fn has_one_game(games: [Game], team: Str) {

@@ -7,7 +7,7 @@ import ./score { Score, Side }
 import ./tonight { Game }
 import ./words
 
-// Why a question can't be answered, or a result can't be recorded.
+// Why a question can't be answered, or a result can't be recorded or taken back.
 pub data Refusal { message: Text }
 
 // Returns the team's name as the file spells it.
@@ -192,7 +192,7 @@ pub fn how_it_ended(playoffs: Bracket, teams: [Str]) -> Text {
 
 pub fn heading(series: Series) -> Text { "{series.title}, best of {series.score.length}" }
 
-fn standing(score: Score, top: Str, bottom: Str) -> Text {
+pub fn standing(score: Score, top: Str, bottom: Str) -> Text {
   if score.games_played() == 0 { return "No games have been played" }
   if score.top == score.bottom { return "The series is tied {score.tally()}" }
   "{if score.top > score.bottom { top } else { bottom }} lead {score.tally()}"
