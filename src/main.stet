@@ -9,6 +9,7 @@ import ./notation
 import ./recording { GameResult }
 import ./report { Refusal }
 import ./results
+import ./undoing
 import ./words { Mistake }
 
 // Checks, draws and updates a playoff bracket that's kept in a text file.
@@ -22,6 +23,7 @@ type Command =
   | schedule(file: cli.File, team: Text?)  // list the games to come, or those a team could play in
   | tonight(file: cli.File, Tonight)  // say what the next game of each series decides
   | record(file: cli.File, winner: Text, loser: Text, Record)  // add a game's result to the file
+  | undo(file: cli.File, winner: Text, loser: Text, Undo)  // take back two teams' last game
 
 data Tonight {
   elimination: Bool,  // list only the elimination games
@@ -32,16 +34,20 @@ data Record {
   game: Int?,  // record it only if this is the number of the series' next game
 }
 
+data Undo {
+  game: Int?,  // take it back only if this is the number of their last game
+}
+
 Options is cli.Cli { command as "COMMAND" }
 Tonight is cli.Cli { date as "--date YYYY-MM-DD" }
 
-// The day is whichever one the researcher gives. Only the wait for another `record` is timed.
+// The day is whichever one the researcher gives. Only the wait for another run's save is timed.
 claim never uses Clock except [io.update]
 
 // There's one way to change a file, and only `run` leads to it.
 claim never uses files except [io.read_text, io.update]
-claim never uses io.update except [record]
-claim never uses record except [run]
+claim never uses io.update except [revise]
+claim never uses revise except [run]
 
 // The message for a mistake in the file, which begins with the file's name, line and column.
 data InvalidFile { message: Text }
@@ -56,34 +62,46 @@ fn load(file: cli.File) -> Bracket {
   results.load(text) catch mistake { fail locate(mistake, file, text) }
 }
 
-// Runs that record in the same file take turns, and the file is replaced whole or not at all.
-fn record(file: cli.File, played: GameResult) -> Text {
+type Change = add | take_back
+
+// Runs that change the same file take turns, and the file is replaced whole or not at all.
+fn revise(file: cli.File, change: Change, played: GameResult) -> Text {
   var announcement = ""
   io.update(file.path(), contents => {
     // What's saved is what recording.record made of the file's own text, for this result.
-    claim if succeeds {
+    claim if succeeds and change is :add {
       any recording.record(was, game) returned made {
+        contents == was.bytes and game == played and result == made.text.bytes
+      }
+    }
+
+    // The same goes for undoing.undo, so nothing is saved if it refuses.
+    claim if succeeds and change is :take_back {
+      any undoing.undo(was, game) returned made {
         contents == was.bytes and game == played and result == made.text.bytes
       }
     }
 
     saved = contents else fail io.error(file.path(), :missing)
     text = saved.utf8() else fail io.error(file.path(), :not_utf8)
-    recorded = recording.record(text, played) catch Mistake(mistake) {
+    revision = match change {
+      :add => recording.record(text, played)
+      :take_back => undoing.undo(text, played)
+    } catch Mistake(mistake) {
       fail locate(mistake, file, text)
     }
 
-    announcement = recorded.announcement
-    recorded.text.into_bytes()
+    announcement = revision.announcement
+    revision.text.into_bytes()
   })
 
   announcement
 }
 
 fn run(command: Command) -> Text {
-  // Only `record` changes a file, and it does that once.
+  // Only `record` and `undo` change a file, and they do that once.
   claim io.update.calls.size <= 1
-  claim if command is not :record(_, _, _, _) { io.update never called }
+  claim if command is not (:record(_, _, _, _) | :undo(_, _, _, _)) { io.update never called }
 
   match command {
     :check(file) => report.summary(load(file))
@@ -93,7 +111,9 @@ fn run(command: Command) -> Text {
     :schedule(file, team) => report.scheduled_games(load(file), team)
     :tonight(file, options) => report.tonights_games(load(file), options.elimination, options.date)
     :record(file, winner, loser, options) =>
-      record(file, GameResult { winner, loser, number: options.game })
+      revise(file, :add, GameResult { winner, loser, number: options.game })
+    :undo(file, winner, loser, options) =>
+      revise(file, :take_back, GameResult { winner, loser, number: options.game })
   }
 }
 

@@ -34,7 +34,7 @@ test "a mistake in the file is located, and exits with 1" with scenarios {
 test "a byte-order mark doesn't count as a column" with scenarios {
   with_example(() => {
     write_file("p", "\u{feff}[A, B] best of 3 (C)")
-    expect run_command(each("check p", "record p A B")).stderr
+    expect run_command(each("check p", "record p A B", "undo p A B")).stderr
       == "p:1:19: this series is between A and B, so C can't win a game\n"
   })
 }
@@ -44,7 +44,7 @@ test "any piece of the example reads the same when it's saved as Windows would" 
   size: u16,
 ) with scenarios {
   piece = example[Int(from) % example.size..].first_items(Int(size))
-  command = each("check p", "record p Celtics Knicks")
+  command = each("check p", "record p Celtics Knicks", "undo p Celtics Knicks")
   with_example(() => {
     write_file("p", piece)
     plain = run_command(command)
@@ -224,6 +224,8 @@ table Concurrent | arguments: Str {
   clinch         | "record p Celtics Knicks"
   extend         | "record p Knicks Celtics --game 5"
   elsewhere      | "record p Nuggets 'Trail Blazers'"
+  take_back      | "undo p Celtics Knicks"
+  take_back_once | "undo p Celtics Knicks --game 4"
   look           | "tonight p"
 }
 
@@ -235,7 +237,8 @@ test "two researchers at once act as if one went after the other" (
 }
 
 test "after a crash or a disk fault, the file has the whole result or none of it" with scenarios {
-  with_example(() => check_all_or_nothing("record p Knicks Celtics"))
+  command = each("record p Knicks Celtics", "undo p Celtics Knicks")
+  with_example(() => check_all_or_nothing(command))
 }
 
 const dated: [u8] = embed "../examples/dated.txt"
@@ -381,6 +384,7 @@ test "every command refuses a wrong date or host" with scenarios {
     "schedule p",
     "tonight p",
     "record p Aces Storm",
+    "undo p Aces Storm",
   )
   with_example(() => {
     write_file(
@@ -404,5 +408,116 @@ test "every command refuses a wrong date or host" with scenarios {
       exit_code: 1,
       stderr: "p:2:30: Aces can't host a series that they haven't reached\n",
     }
+  })
+}
+
+test "undo reopens a series once, and keeps the comment beside the result" with scenarios {
+  before = """
+    # Conference playoffs
+    Semi = [Knicks, Heat] best of 5
+      on (2027-04-18, 2027-04-20, 2027-04-23, 2027-04-25 19:30, 2027-04-27)
+      home (Knicks, 2-2-1) (
+        1-1
+        Knicks  # overtime
+        knicks  # from the wire
+      )
+    [[Celtics, bye], Semi] best of 1 on (2027-04-29)
+
+    """
+
+  with_example(() => {
+    write_file("p", before)
+    expect run_command("undo p Knicks Heat --game 4") == CommandResult {
+      stdout: "Undone: Knicks beat Heat in game 4 (Semi).\nKnicks lead 2-1.\nHeat are back in.\n",
+    }
+
+    expect run_command("undo p Knicks Heat --game 4") == CommandResult {
+      exit_code: 1,
+      stderr: "bracket: the last game of Knicks v Heat is game 3, not game 4\n",
+    }
+
+    expect read_file("p") == before.replace("knicks  # from", "# from")
+    expect run_command("schedule p").stdout == """
+      Sun 2027-04-25 19:30, Semi, game 4: Knicks v Heat, hosted by Heat
+      Tue 2027-04-27, Semi, game 5 (if necessary): Knicks v Heat, hosted by Knicks
+      Thu 2027-04-29, Final, game 1: Celtics v Knicks or Heat
+
+      """
+  })
+}
+
+test "undo needs the last game's winner, and a refusal leaves the file alone" with scenarios {
+  before =
+    `[[Aces, Storm] best of 3 (2-1), ["Miami (OH)", Lynx] best of 3 (Lynx, "miami (oh)")] best of 3`
+  (teams, why) = each(
+    (
+      "Aces Storm",
+      "game 3 (Round 1) is only in the opening score 2-1, which doesn't say who won it",
+    ),
+    ("Lynx 'Miami (OH)'", "Miami (OH) won the last game against Lynx, which is game 2 (Round 1)"),
+    ("Aces Lynx", "Aces and Lynx haven't played each other"),
+    ("Aces Sky", "there's no team called Sky"),
+    ("Lynx lynx", "Lynx can't play themselves"),
+  )
+
+  with_example(() => {
+    write_file("p", before)
+    expect run_command("undo p {teams}")
+      == CommandResult { exit_code: 1, stderr: "bracket: {why}\n" }
+    expect read_file("p") == before
+
+    expect run_command("undo p 'MIAMI (OH)' lynx") == CommandResult {
+      stdout: "Undone: Miami (OH) beat Lynx in game 2 (Round 1).\nLynx lead 1-0.\n",
+    }
+
+    expect read_file("p") == before.replace(`, "miami (oh)"`, "")
+  })
+}
+
+test "a title that went the wrong way can be taken back and recorded again" with scenarios {
+  with_example(() => {
+    write_file("p", "[Aces, Lynx] best of 1 (Aces)  # one game for the title\n")
+    expect run_command("undo p Aces Lynx").stdout == """
+      Undone: Aces beat Lynx in game 1 (Final).
+      No games have been played.
+      Lynx are back in.
+
+      """
+    expect run_command("record p Lynx Aces --game 1").stdout == """
+      Recorded: Lynx beat Aces in game 1 (Final).
+      Lynx take the series 1-0, and Aces are out.
+      Lynx are the champions.
+
+      """
+    expect read_file("p") == "[Aces, Lynx] best of 1 (Lynx)  # one game for the title\n"
+  })
+}
+
+test "a series can be reopened once the next round's results are taken back" with scenarios {
+  with_example(() => {
+    before = read_file("p")
+    expect run_command("undo p Knicks Heat") == CommandResult {
+      exit_code: 1,
+      stderr: "bracket: taking back game 4 (Round 1) would leave a mistake on line 7: "
+        + "this series can't have results until both its teams are known\n",
+    }
+
+    expect read_file("p") == before
+    for teams in ["Celtics Knicks", "Celtics Knicks", "Knicks Celtics", "Celtics Knicks"] {
+      expect run_command("undo p {teams}").exit_code == 0
+    }
+
+    expect run_command("undo p Knicks Heat").stdout.ends_with("Heat are back in.\n")
+  })
+}
+
+test "undo exits with 2 for a file that can't be read, or a wrong command line" with scenarios {
+  with_example(() => {
+    expect run_command("undo x A B").exit_code == 2 and read_file("x") is none
+    expect run_command(each("undo p Celtics", "undo p Celtics Knicks --game x")).exit_code == 2
+
+    write_file("p", [0xff])
+    expect run_command("undo p A B").exit_code == 2
+    expect scenarios.read_file_bytes("p") == [0xff]
   })
 }
