@@ -191,6 +191,17 @@ pub fn Answers.record(self, winner: Int, loser: Int) -> Text {
   "Recorded: {names[winner]} beat {names[loser]} in {game}.\n{sentences}\n"
 }
 
+pub fn Answers.undo(self, winner: Int, loser: Int) -> Text {
+  var earlier = copy @season
+  index = earlier.take_back(winner, loser) else panic("the two teams have played")
+  wins = @season.series[index].wins
+  game = "game {wins.top + wins.bottom} ({@season.title(index)})"
+  teams = earlier.teams_in(index) else panic("the series has begun")
+  back: Text = if @season.series[index].is_over() { "{names[loser]} are back in.\n" } else { "" }
+  stands = standing(earlier.series[index].wins, teams)
+  "Undone: {names[winner]} beat {names[loser]} in {game}.\n{stands}\n{back}"
+}
+
 // Returns the playoffs once this game has been played, and the series that it's in.
 fn Answers.after(self, winner: Int, loser: Int) -> (Model, Int) {
   var later = copy @season

@@ -56,6 +56,8 @@ pub data ModelSeries {
   wins: Sides = Sides { top: 0, bottom: 0 },
   opening: Text? = none,
   games: List<Text> = [],
+  winners: List<Int> = [],    // This has the team that won each of `games`.
+  was_emptied: Bool = false,  // If so, it still has its parentheses.
   dates: List<When?> = [],
   first_host: Int? = none,     // This is a team.
   top_hosts: List<Bool> = [],  // This has an item for each game, if there are hosts.
@@ -101,7 +103,9 @@ fn Model.begin_series(edit self, index: Int, join: Join) {
     if game < join.summed {
       series.opening = "{series.wins.top}-{series.wins.bottom}"
     } else {
-      series.games.push("\"{names[if top_won { teams.top } else { teams.bottom }].upper_ascii()}\"")
+      winner = if top_won { teams.top } else { teams.bottom }
+      series.games.push("\"{names[winner].upper_ascii()}\"")
+      series.winners.push(winner)
     }
   }
 }
@@ -219,10 +223,43 @@ pub fn Model.play(edit self, winner: Int, loser: Int) -> Int? {
 
     name = names[winner]
     series.games.push(if needs_quotes.has(name) { "\"{name}\"" } else { name })
+    series.winners.push(winner)
     return index
   }
 
   none
+}
+
+// Takes back the two teams' last game, if it's written as a win for `winner`. Returns its series.
+pub fn Model.take_back(edit self, winner: Int, loser: Int) -> Int? {
+  for index in 0..@series.size {
+    teams = @teams_in(index) else continue
+    if [teams.top, teams.bottom].sorted() != [winner, loser].sorted() { continue }
+
+    edit series = @series[index]
+    if series.winners.last() != winner { return none }
+    if winner == teams.top { series.wins.top -= 1 } else { series.wins.bottom -= 1 }
+    _ = series.games.pop()
+    _ = series.winners.pop()
+    series.was_emptied = series.games.is_empty()
+    return index
+  }
+
+  none
+}
+
+// Returns whether no series has games or a host too early, and the days are in order.
+pub fn Model.is_valid(self) -> Bool {
+  for index, series in @series {
+    if series.wins.top + series.wins.bottom > 0 and @teams_in(index) is none { return false }
+    if series.first_host is some(host)
+        and @winner(series.from.top) != host
+        and @winner(series.from.bottom) != host {
+      return false
+    }
+  }
+
+  @has_days_in_order()
 }
 
 // Returns each (series, team, opponent) that some future holds. In a future, bit n says who wins
@@ -314,7 +351,7 @@ fn ModelSeries.written_list(self, keyword: Str, items: [Text]) -> Text {
 fn ModelSeries.written_results(self) -> Text {
   results: List<Text> = if @opening is some(score) { [score] + @games } else { @games }
   match @layout {
-    :bare if results.is_empty() => ""
+    :bare if results.is_empty() and not @was_emptied => ""
     :bare | :empty => " ({results.join(", ")})"
     :own_lines => " ( # (a), [b]\n{results.map(line => "  {line}\n").join("")})"
     :windows => {

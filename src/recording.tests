@@ -1,3 +1,5 @@
+import ./undoing
+
 fn after_b_beats_a(text: Str) -> Text { record(text, GameResult { winner: "b", loser: "a" }).text }
 
 fn refusal(text: Str, played: GameResult) -> Text {
@@ -53,7 +55,7 @@ table Gap | text: Str {
   comment | "# B, \"B) B \r \n"
 }
 
-test "a result can be added however the series is spaced" (
+test "a result can be added and taken back however the series is spaced" (
   gaps: [(Gap, Gap); 8],
   has_last_comma: Bool,
   is_started: Bool,
@@ -75,6 +77,16 @@ test "a result can be added however the series is spaced" (
   updated = record(text, GameResult { winner: "B", loser: "#1" }).text
   :series(series) = results.load(updated) else panic("the file is one series")
   expect (series.score.top, series.score.bottom) == (if is_started { 2 } else { 0 }, 1)
+
+  // The text is as it was, but for any parentheses that the result brought with it.
+  restored = undoing.undo(updated, GameResult { winner: "B", loser: "#1" }).text
+  expect text == if written.is_empty() { restored.replace(" ()", "") } else { restored }
+
+  if is_started {
+    shorter = undoing.undo(text, GameResult { winner: "#1", loser: "B" }).text
+    expect results.load(shorter) == results.load("[\"#1\", B] best of 7 (1-0)")
+    expect comments(shorter) == comments(text)
+  }
 }
 
 test "a result goes after any dates and hosts" {

@@ -8,6 +8,7 @@ import ./picture
 import ./recording { GameResult }
 import ./report { Refusal }
 import ./results
+import ./undoing
 import ./words
 
 // Either the next game of an open series, or a result between any two teams.
@@ -54,6 +55,7 @@ fn take_step(edit season: Model, step: Step) {
     expect recorded.text == season.file()
     expect recorded.announcement == Answers.of(before).record(winner, loser)
     expect_same_answers(season)
+    expect results.load(undoing.undo(recorded.text, played).text) == results.load(before.file())
   } else {
     expect recording.record(before.file(), played) fails Refusal { .. }
   }
@@ -65,6 +67,45 @@ test "whole playoffs agree with the model" (plan: Plan, steps: List<Step>) {
   for step in steps { take_step(edit season, step) }
   while not season.open_series().is_empty() { take_step(edit season, :next_game(0, true)) }
   expect report.summary(results.load(season.file())).contains("Champions: ")
+}
+
+// Tries to take back a game between every two teams, and returns the playoffs after each that
+// works.
+fn try_every_undo(season: Model) -> List<Model> {
+  file = season.file()
+  answers = Answers.of(season)
+  var outcomes = List<Model>()
+  for winner in 0..season.team_count {
+    for loser in 0..season.team_count {
+      var earlier = copy season
+      played = GameResult { winner: names[winner], loser: names[loser].lower_ascii() }
+      if earlier.take_back(winner, loser) is none or not earlier.is_valid() {
+        expect undoing.undo(file, played) fails Refusal { .. }
+        continue
+      }
+
+      undone = undoing.undo(file, played)
+      expect undone.text == earlier.file()
+      expect undone.announcement == answers.undo(winner, loser)
+      outcomes.push(earlier)
+    }
+  }
+
+  outcomes
+}
+
+test "games are taken back as the model says, between others that are recorded" (
+  plan: Plan,
+  turns: List<(Step?, Position)>,
+) {
+  var season = Model.of(plan)
+  for (step, choice) in turns.first_items(12) {
+    if step is some(game) { take_step(edit season, game) }
+    outcomes = try_every_undo(season)
+    if not outcomes.is_empty() { season = copy outcomes[choice % outcomes.size] }
+  }
+
+  expect_same_answers(season)
 }
 
 test "each day's games agree with the model" (plan: Plan, steps: List<Step>) {
@@ -188,5 +229,8 @@ test "a damaged file is refused, or else every command can use it" (changes: Lis
   _ = report.scheduled_games(playoffs, none)
   _ = report.tonights_games(playoffs, false)
   _ = report.tonights_games(playoffs, false, Date.of(2027, 4, 25))
-  _ = recording.record(file, GameResult { winner: "Knicks", loser }) catch Refusal(_) { return }
+  _ = recording.record(file, GameResult { winner: "Knicks", loser }) catch Refusal(_) {}
+  for (a, b) in [("Knicks", loser), (loser, "Knicks")] {
+    _ = undoing.undo(file, GameResult { winner: a, loser: b }) catch Refusal(_) {}
+  }
 }

@@ -14,6 +14,7 @@ test "$("$PROGRAM" tonight wide.txt | grep -c Elimination)" -eq 8192
 test "$("$PROGRAM" opponents wide.txt T16384 | wc -l)" -eq 15
 "$PROGRAM" meet wide.txt T16384 T32767 | grep -q 'one series: S1,'
 "$PROGRAM" record wide.txt T32766 T32767 | grep -q 'T32767 are out'
+"$PROGRAM" undo wide.txt T32766 T32767 | grep -q 'T32767 are back in'
 
 # The same, with a date and a host for each game. Each round has a year to itself.
 awk 'BEGIN {
@@ -31,6 +32,7 @@ test "$("$PROGRAM" schedule dated.txt | wc -l)" -eq $((8192 * 2 + 8191 * 7))
 test "$("$PROGRAM" schedule dated.txt T16384 | wc -l)" -eq $((2 + 13 * 7))
 test "$("$PROGRAM" tonight dated.txt --date 2027-05-06 | grep -c 'Hosted by')" -eq 8192
 "$PROGRAM" record dated.txt T32766 T32767 | grep -q 'T32767 are out'
+"$PROGRAM" undo dated.txt T32766 T32767 | grep -q 'T32767 are back in'
 
 # A ladder of 1,000 rounds, where each winner meets one new team.
 awk 'BEGIN {
@@ -50,3 +52,6 @@ awk '{ printf "%s on (%d-05-01)\n", $0, 2026 + NR }' deep.txt | sed 's/ (T1)//' 
 test "$("$PROGRAM" schedule deep_dated.txt | wc -l)" -eq 1000
 test "$("$PROGRAM" schedule deep_dated.txt T999 | wc -l)" -eq 2
 test "$("$PROGRAM" tonight deep_dated.txt --date 9999-12-31 | wc -l)" -eq 1001
+
+# The ladder's one result is as deep as a result can be.
+"$PROGRAM" undo deep.txt T1 T0 | grep -q 'T0 are back in'

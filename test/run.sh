@@ -44,3 +44,11 @@ done
 wait
 test "$(cat run*.out | grep -c Recorded)" = 4
 test "$(cat race.txt)" = '[A, B] best of 7 (A, A, A, A)'
+
+# Of twelve runs that take back the same game at once, exactly one does.
+for run in 1 2 3 4 5 6 7 8 9 10 11 12; do
+  "$PROGRAM" undo race.txt A B --game 4 > "run$run.out" 2> /dev/null &
+done
+wait
+test "$(cat run*.out | grep -c Undone)" = 1
+test "$(cat race.txt)" = '[A, B] best of 7 (A, A, A)'
