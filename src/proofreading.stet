@@ -28,6 +28,8 @@ pub fn adds_one_win(before: Entry, updated: Str, winner: Str, loser: Str) -> Boo
 
 // Returns whether `updated` is a valid file that says all that `text` did, but for that one result.
 pub fn removes_one_win(text: Str, updated: Str, winner: Str, loser: Str) -> Bool {
+  claim if result { notation.parse(updated) returns after and is_valid(after) }
+
   after = notation.parse(updated) catch _ { return false }
   _ = results.play(after) catch _ { return false }
   adds_one_win(after, text, winner, loser)

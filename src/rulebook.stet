@@ -1,14 +1,14 @@
 // What a file's results, dates and hosts mean, and which are allowed. Only claims use this, and it
 // counts the results as they were written, where results.stet plays them one at a time.
 import time { Date }
-import ./bracket { Bracket, is_over_before }
+import ./bracket { Bracket, is_entered, is_over_before }
 import ./calendar { GameDate, are_in_order }
 import ./hosting { Hosts }
 import ./notation { Entry, Pairing }
 import ./score { Side }
 import ./words { Phrase }
 
-spec fn is_win_for(written: Phrase, team: Str) -> Bool {
+pub spec fn is_win_for(written: Phrase, team: Str) -> Bool {
   written.score() is none and words.key(written.text) == words.key(team)
 }
 
@@ -155,9 +155,112 @@ pub spec fn is_bracket_of(entry: Entry, playoffs: Bracket) -> Bool {
   }
 }
 
+// The pairing is somewhere in this part of the file.
+pub spec fn has_pairing(entry: Entry, wanted: Pairing) -> Bool {
+  match entry {
+    :team(_) => false
+    :bye(inner) => has_pairing(inner, wanted)
+    :series(pairing) =>
+      pairing == wanted or has_pairing(pairing.top, wanted) or has_pairing(pairing.bottom, wanted)
+  }
+}
+
+// The written results take the two teams to this pairing.
+pub spec fn is_between(pairing: Pairing, a: Str, b: Str) -> Bool {
+  (winner(pairing.top) == a and winner(pairing.bottom) == b)
+    or (winner(pairing.top) == b and winner(pairing.bottom) == a)
+}
+
+pub spec fn games_played(pairing: Pairing) -> Int {
+  wins(pairing.results, :top, winner(pairing.top))
+    + wins(pairing.results, :bottom, winner(pairing.bottom))
+}
+
+// `after` is `before` without the last result between the two teams.
+pub spec fn lacks_last_game(before: Entry, after: Entry, a: Str, b: Str) -> Bool {
+  match before {
+    :team(_) => after == before
+    :bye(was) => after is :bye(now) and lacks_last_game(was, now, a, b)
+    :series(was) => after is :series(now)
+      and lacks_last_game(was.top, now.top, a, b)
+      and lacks_last_game(was.bottom, now.bottom, a, b)
+      and now.name == was.name
+      and now.length == was.length
+      and now.dates == was.dates
+      and now.hosts == was.hosts
+      and if is_between(was, a, b) and not was.results.is_empty() {
+        now.results == was.results[..was.results.size - 1]
+      } else {
+        now.results == was.results
+      }
+  }
+}
+
 proof fn bracket_ends_when_the_file_does(entry: Entry, playoffs: Bracket, day: Date) {
   about is_bracket_of(entry, playoffs), ends_before(entry, day)
   claim if is_bracket_of(entry, playoffs) {
     ends_before(entry, day) == is_over_before(playoffs, day)
+  }
+}
+
+pub proof fn bracket_has_the_files_winner(entry: Entry, playoffs: Bracket) {
+  claim if is_bracket_of(entry, playoffs) { playoffs.winner() == winner(entry) }
+}
+
+proof fn paired_teams_are_entered(
+  entry: Entry,
+  playoffs: Bracket,
+  pairing: Pairing,
+  a: Str,
+  b: Str,
+) {
+  claim if is_bracket_of(entry, playoffs)
+      and has_pairing(entry, pairing)
+      and is_between(pairing, a, b) {
+    is_entered(playoffs, a) and is_entered(playoffs, b)
+  }
+
+  match (entry, playoffs) {
+    (:bye(inner), :bye(part)) => paired_teams_are_entered(inner, part, pairing, a, b)
+    (:series(last), :series(series)) => {
+      bracket_has_the_files_winner(last.top, series.top)
+      bracket_has_the_files_winner(last.bottom, series.bottom)
+      paired_teams_are_entered(last.top, series.top, pairing, a, b)
+      paired_teams_are_entered(last.bottom, series.bottom, pairing, a, b)
+    }
+    else => {}
+  }
+}
+
+// No team has two places in a bracket, so two teams play each other in one series at most.
+pub proof fn teams_are_paired_once(
+  entry: Entry,
+  playoffs: Bracket,
+  one: Pairing,
+  other: Pairing,
+  a: Str,
+  b: Str,
+) {
+  require is_bracket_of(entry, playoffs)
+  claim if has_pairing(entry, one)
+      and is_between(one, a, b)
+      and has_pairing(entry, other)
+      and is_between(other, a, b) {
+    one == other
+  }
+
+  match (entry, playoffs) {
+    (:bye(inner), :bye(part)) => teams_are_paired_once(inner, part, one, other, a, b)
+    (:series(last), :series(series)) => {
+      bracket_has_the_files_winner(last.top, series.top)
+      bracket_has_the_files_winner(last.bottom, series.bottom)
+      paired_teams_are_entered(last.top, series.top, one, a, b)
+      paired_teams_are_entered(last.top, series.top, other, a, b)
+      paired_teams_are_entered(last.bottom, series.bottom, one, a, b)
+      paired_teams_are_entered(last.bottom, series.bottom, other, a, b)
+      teams_are_paired_once(last.top, series.top, one, other, a, b)
+      teams_are_paired_once(last.bottom, series.bottom, one, other, a, b)
+    }
+    else => {}
   }
 }

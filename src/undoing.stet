@@ -7,20 +7,63 @@ import ./proofreading { comments, removes_one_win }
 import ./recording { GameResult, Revision }
 import ./report { Refusal }
 import ./results
+import ./rulebook {
+  games_played, has_pairing, is_between, is_bracket_of, is_valid, is_win_for, lacks_last_game,
+}
 import ./words
 
 // A series as it's written, and as it stands.
 data Matchup { pairing: read Pairing, series: read Series }
 
+// The two teams' last game is written as a win for `winner`, and has the number, if one is given.
+spec fn is_last_game(final: Entry, winner: Str, loser: Str, number: Int?) -> Bool {
+  any pairing: Pairing {
+    has_pairing(final, pairing)
+      and is_between(pairing, winner, loser)
+      and pairing.results.last() is some(last)
+      and is_win_for(last, winner)
+      and (number is none or number == games_played(pairing))
+  }
+}
+
 pub fn undo(text: Str, played: GameResult) -> Revision {
+  // A game is taken back exactly when it's the two teams' last, and the rest is valid without it.
+  claim if notation.parse(text) returns final
+      and results.play(final) returns playoffs
+      and report.two_teams_named(playoffs, played.winner, played.loser) returns (winner, loser) {
+    succeeds
+      == (is_last_game(final, winner, loser, played.number)
+        and is_valid(without_last_game(final, playoffs, winner, loser)))
+  } else {
+    fails
+  }
+
+  // These hold because every call checks them, since the parser has no proof.
+  claim if succeeds {
+    notation.parse(result.text) returns after and is_valid(after)
+  }
+
+  claim if succeeds {
+    removes_one_win(text, result.text, played.winner, played.loser)
+  }
+
+  claim if succeeds { comments(result.text) == comments(text) }
+
   final = notation.parse(text)
   playoffs = results.play(final)
   (winner, loser) = report.two_teams_named(playoffs, played.winner, played.loser)
   unplayed = Refusal { message: "{winner} and {loser} haven't played each other" }
   Matchup { pairing, series } = find_matchup(final, playoffs, winner, loser) else fail unplayed
+  prove every other: Pairing {
+    if has_pairing(final, other) and is_between(other, winner, loser) { other == pairing }
+  } by {
+    rulebook.teams_are_paired_once(final, playoffs, other, pairing, winner, loser)
+  }
+
+  last = pairing.results.last() else fail unplayed
+  if last.score() == (0, 0) { fail unplayed }
 
   number = series.score.games_played()
-  if number == 0 { fail unplayed }
   if played.number is some(given) and given != number {
     fail Refusal {
       message: "the last game of {winner} v {loser} is game {number}, not game {given}",
@@ -28,7 +71,6 @@ pub fn undo(text: Str, played: GameResult) -> Revision {
   }
 
   game = "game {number} ({series.title})"
-  last = pairing.results.last() else panic("a game that was played is written down")
   if last.score() is not none {
     fail Refusal {
       message: "{game} is only in the opening score {last.text}, which doesn't say who won it",
@@ -71,10 +113,22 @@ fn standing(playoffs: Bracket, a: Str, b: Str) -> Text {
 // Finds the series that both teams have reached. `playoffs` is the bracket of `entry`.
 fn find_matchup(entry: Entry, playoffs: Bracket, a: Str, b: Str) -> Matchup? {
   from entry, playoffs
+  proved require is_bracket_of(entry, playoffs)
+  claim if result is some(found) {
+    has_pairing(entry, found.pairing)
+      and is_between(found.pairing, a, b)
+      and found.series.score.games_played() == games_played(found.pairing)
+  } else {
+    every pairing: Pairing {
+      not (has_pairing(entry, pairing) and is_between(pairing, a, b))
+    }
+  }
 
   match (entry, playoffs) {
     (:bye(inner), :bye(part)) => find_matchup(inner, part, a, b)
     (:series(pairing), :series(series)) => {
+      proof rulebook.bracket_has_the_files_winner(pairing.top, series.top)
+      proof rulebook.bracket_has_the_files_winner(pairing.bottom, series.bottom)
       if series.is_between(a, b) { return Matchup { pairing, series } }
       find_matchup(pairing.top, series.top, a, b)
         else find_matchup(pairing.bottom, series.bottom, a, b)
@@ -85,9 +139,14 @@ fn find_matchup(entry: Entry, playoffs: Bracket, a: Str, b: Str) -> Matchup? {
 
 // Returns the entry without that series' last result. The rest keep their places in the file.
 fn without_last_game(entry: Entry, playoffs: Bracket, a: Str, b: Str) -> Entry {
+  proved require is_bracket_of(entry, playoffs)
+  claim lacks_last_game(entry, result, a, b)
+
   match (entry, playoffs) {
     (:bye(inner), :bye(part)) => :bye(without_last_game(inner, part, a, b))
     (:series(pairing), :series(series)) => {
+      proof rulebook.bracket_has_the_files_winner(pairing.top, series.top)
+      proof rulebook.bracket_has_the_files_winner(pairing.bottom, series.bottom)
       var kept = copy pairing.results
       if series.is_between(a, b) { _ = kept.pop() }
       :series(Pairing {
