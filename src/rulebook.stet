@@ -176,6 +176,17 @@ pub spec fn games_played(pairing: Pairing) -> Int {
     + wins(pairing.results, :bottom, winner(pairing.bottom))
 }
 
+// Neither team has won a majority in a series with the other.
+pub spec fn is_undecided_between(entry: Entry, a: Str, b: Str) -> Bool {
+  match entry {
+    :team(_) => true
+    :bye(inner) => is_undecided_between(inner, a, b)
+    :series(pairing) => is_undecided_between(pairing.top, a, b)
+      and is_undecided_between(pairing.bottom, a, b)
+      and (not is_between(pairing, a, b) or winner(entry) is none)
+  }
+}
+
 // `after` is `before` without the last result between the two teams.
 pub spec fn lacks_last_game(before: Entry, after: Entry, a: Str, b: Str) -> Bool {
   match before {
@@ -260,6 +271,23 @@ pub proof fn teams_are_paired_once(
       paired_teams_are_entered(last.bottom, series.bottom, other, a, b)
       teams_are_paired_once(last.top, series.top, one, other, a, b)
       teams_are_paired_once(last.bottom, series.bottom, one, other, a, b)
+    }
+    else => {}
+  }
+}
+
+// Nothing else in a file depends on the last game of a series that isn't over.
+pub proof fn open_series_can_spare_a_game(before: Entry, after: Entry, a: Str, b: Str) {
+  require is_valid(before), lacks_last_game(before, after, a, b), is_undecided_between(before, a, b)
+  claim winner(after) == winner(before)
+  claim every day: Date { ends_before(after, day) == ends_before(before, day) }
+  claim is_valid(after)
+
+  match (before, after) {
+    (:bye(was), :bye(now)) => open_series_can_spare_a_game(was, now, a, b)
+    (:series(was), :series(now)) => {
+      open_series_can_spare_a_game(was.top, now.top, a, b)
+      open_series_can_spare_a_game(was.bottom, now.bottom, a, b)
     }
     else => {}
   }

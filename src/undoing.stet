@@ -8,7 +8,8 @@ import ./recording { GameResult, Revision }
 import ./report { Refusal }
 import ./results
 import ./rulebook {
-  games_played, has_pairing, is_between, is_bracket_of, is_valid, is_win_for, lacks_last_game,
+  games_played, has_pairing, is_between, is_bracket_of, is_undecided_between, is_valid, is_win_for,
+  lacks_last_game,
 }
 import ./words
 
@@ -141,6 +142,11 @@ fn find_matchup(entry: Entry, playoffs: Bracket, a: Str, b: Str) -> Matchup? {
 fn without_last_game(entry: Entry, playoffs: Bracket, a: Str, b: Str) -> Entry {
   proved require is_bracket_of(entry, playoffs)
   claim lacks_last_game(entry, result, a, b)
+
+  // So only the game that ended a series can be refused for the sake of the rest of the file.
+  claim if is_valid(entry) and is_undecided_between(entry, a, b) { is_valid(result) } by {
+    rulebook.open_series_can_spare_a_game(entry, result, a, b)
+  }
 
   match (entry, playoffs) {
     (:bye(inner), :bye(part)) => :bye(without_last_game(inner, part, a, b))
