@@ -235,7 +235,6 @@ proof fn paired_teams_are_entered(
     (:bye(inner), :bye(part)) => paired_teams_are_entered(inner, part, pairing, a, b)
     (:series(last), :series(series)) => {
       bracket_has_the_files_winner(last.top, series.top)
-      bracket_has_the_files_winner(last.bottom, series.bottom)
       paired_teams_are_entered(last.top, series.top, pairing, a, b)
       paired_teams_are_entered(last.bottom, series.bottom, pairing, a, b)
     }

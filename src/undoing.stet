@@ -129,7 +129,6 @@ fn find_matchup(entry: Entry, playoffs: Bracket, a: Str, b: Str) -> Matchup? {
     (:bye(inner), :bye(part)) => find_matchup(inner, part, a, b)
     (:series(pairing), :series(series)) => {
       proof rulebook.bracket_has_the_files_winner(pairing.top, series.top)
-      proof rulebook.bracket_has_the_files_winner(pairing.bottom, series.bottom)
       if series.is_between(a, b) { return Matchup { pairing, series } }
       find_matchup(pairing.top, series.top, a, b)
         else find_matchup(pairing.bottom, series.bottom, a, b)
@@ -152,7 +151,6 @@ fn without_last_game(entry: Entry, playoffs: Bracket, a: Str, b: Str) -> Entry {
     (:bye(inner), :bye(part)) => :bye(without_last_game(inner, part, a, b))
     (:series(pairing), :series(series)) => {
       proof rulebook.bracket_has_the_files_winner(pairing.top, series.top)
-      proof rulebook.bracket_has_the_files_winner(pairing.bottom, series.bottom)
       var kept = copy pairing.results
       if series.is_between(a, b) { _ = kept.pop() }
       :series(Pairing {
