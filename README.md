@@ -2,7 +2,7 @@
 
 Keeps a knockout playoff in one text file. It checks the results, advances the winners, draws the
 bracket, says who can still meet whom, who plays when and where, and what tonight's games decide,
-and records new results without touching your comments.
+and records results or takes them back without touching your comments.
 
 Build it with `stet build`, which writes the program to `tmp/main`. The examples call it `bracket`.
 
@@ -72,6 +72,7 @@ Between its length and its results, a series may have dates, hosts or both, in t
 | `bracket schedule FILE [TEAM]` | Lists the dated games that may still be played, or those that a team could play in, and then each next game that has no date |
 | `bracket tonight FILE [--elimination] [--date YYYY-MM-DD]` | Says what the next game of each series decides, or just each elimination game. With `--date`, previews only that day's, and lists the games that await results or dates |
 | `bracket record FILE WINNER LOSER [--game N]` | Adds a result. With `--game`, it has to be that game, so two people can't both enter it |
+| `bracket undo FILE WINNER LOSER [--game N]` | Takes back the two teams' last game, which WINNER has to have won. With `--game`, it has to be that game, so two people can't both take one back |
 
 ```
 $ bracket draw playoffs.txt
@@ -113,7 +114,16 @@ $ bracket record playoffs.txt Celtics Knicks --game 5
 Recorded: Celtics beat Knicks in game 5 (East).
 Celtics take the series 4-1, and Knicks are out.
 Celtics go on to play Thunder, Nuggets or Trail Blazers (Finals).
+
+$ bracket undo playoffs.txt Celtics Knicks --game 5
+Undone: Celtics beat Knicks in game 5 (East).
+Celtics lead 3-1.
+Knicks are back in.
 ```
+
+`undo` can't take back a game that's only part of an opening score. Nor will it reopen a series if a
+later one has results, names the winner as its host, or has a date that would then be too early. It
+gives the line that's in the way, so that you can take those results back first, or edit it.
 
 With [examples/dated.txt](examples/dated.txt):
 
@@ -141,7 +151,7 @@ Awaiting results or dates:
 
 It exits with 1 for a mistake in the file or a request that's refused, with 2 for a wrong command
 line or a file that can't be read or saved, and with 3 if its output was lost. After a 3 from
-`record`, the result has been saved.
+`record` or `undo`, the change has been saved.
 
 ## What's proved, and what's tested
 
@@ -192,7 +202,7 @@ answer is put into words. They hold for every bracket, in any run that doesn't c
 - A game is "if necessary" exactly when its series could end first.
 - `--date` keeps exactly the previews whose game is on that day. The games that are awaiting are
   exactly the schedule's others that are undated, or on or before that day.
-- The clock is only used inside the library's call that locks and saves a file for `record`.
+- The clock is only used inside the library's call that locks and saves a file.
 
 **Recording**
 
@@ -200,7 +210,15 @@ answer is put into words. They hold for every bracket, in any run that doesn't c
   `--game` is that game's number.
 - What's saved is the file's own text with something inserted in one place. What that is, and where
   it goes, is checked on every run, and not proved.
-- No other command changes a file.
+
+**Taking back**
+
+- In a valid file, a game is taken back exactly when the two teams' last result is written as a win
+  for WINNER, any `--game` is that game's number, and the file's other results, dates and hosts are
+  all allowed without it. They always are if the series isn't over.
+- Nothing is saved if `undo` refuses. What it deletes from the text is checked on every run, and not
+  proved.
+- No command but `record` and `undo` changes a file.
 
 ### Checked on every run
 
@@ -210,6 +228,9 @@ If one of these fails, which would be a bug, the program crashes and leaves the 
   series, dates, hosts, results and comments, and one more result: a win for the winner, at the end
   of its series with the loser. It's proved that nothing is saved without this check. The check
   itself is tested, on right and wrong edits.
+- Before `undo` saves, it makes the same check the other way round. The new text has to be a valid
+  file, and the old one has to differ from it by just that win. That too is proved to come before
+  any save, and is itself only tested.
 - No team is on both sides of a series, and no result could stand for both its teams.
 
 ### Only tested
@@ -219,15 +240,20 @@ If one of these fails, which would be a bug, the program crashes and leaves the 
   whether two spellings are the same name.
 - Which side hosts a given game, the weekdays, that games at the same time go down the bracket, and
   the order of the previews for `--date`.
-- What a win would decide: the "If … win" lines of `tonight`, and what `record` announces.
+- What a win would decide: the "If … win" lines of `tonight`, and what `record` and `undo`
+  announce.
 - The layout of what `record` inserts, and that it passes its own check, whatever the dates and
   hosts.
+- The commas, spaces and lines that `undo` removes, and that it passes its own check.
+- That `record` and then `undo` gives back the same bracket, and the same text but for any empty
+  parentheses.
 - The titles Final and Round N, the counts that `check` prints, and the drawing.
 - Passing the command line to the proved functions, and putting their answers into words.
 
 The tests play generated playoffs of one to eight teams, with byes, unnamed series, dates, hosts and
 results already in the file, against a model that tries every possible future. After each game they
 compare the whole file and every answer but `--date`'s, and read the drawing back by following its
-lines. Other runs ask about every day with `--date`, or move one game to another day. They also
-cover odd spacing, every kind of line ending, damaged files, several people recording at once, a
-crash or a disk fault during a save, and very wide and very deep brackets.
+lines. Other runs ask about every day with `--date`, move one game to another day, or try `undo` on
+every two teams between games. They also cover odd spacing, every kind of line ending, damaged
+files, several people recording and taking back at once, a crash or a disk fault during a save, and
+very wide and very deep brackets.
