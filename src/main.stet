@@ -103,6 +103,9 @@ fn run(command: Command) -> Text {
   claim io.update.calls.size <= 1
   claim if command is not (:record(_, _, _, _) | :undo(_, _, _, _)) { io.update never called }
 
+  // `record` can only add a result, and `undo` can only take one back.
+  claim before revise(_, change, _) { (change is :add) == (command is :record(_, _, _, _)) }
+
   match command {
     :check(file) => report.summary(load(file))
     :draw(file) => drawing.draw(load(file))
