@@ -157,8 +157,9 @@ line or a file that can't be read or saved, and with 3 if its output was lost. A
 
 ### Proved
 
-The proofs begin once a file has been parsed into pairs, dates, hosts and results, and end before an
-answer is put into words. They hold for every bracket, in any run that doesn't crash.
+The proofs begin once a file has been parsed into pairs, dates, hosts and results. They end before
+an answer is put into words, or a file is written to disk. They hold for every bracket, in any run
+that doesn't crash. A series is *under way* once both its teams are known, until one has won it.
 
 **Results**
 
@@ -175,49 +176,51 @@ answer is put into words. They hold for every bracket, in any run that doesn't c
 
 - A surviving team's possible opponents are all the other survivors, each listed once, and never an
   eliminated team. Its series are listed soonest first.
-- Two survivors have exactly one series in which they could meet, and that's the one that is found.
-- For a team that's out, the series that is found is one that it reached and lost.
+- Two survivors have exactly one series in which they could meet, and `meet` finds it.
+- When a team is out, the series that's named as the cause is one that it reached and lost.
 
 **Tonight**
 
-- Each series under way has exactly one game, between the two teams that reached it, and there are
-  no other games. No team has two, or has one after it's out.
-- A game's winner goes on to the very next series, past any byes, and only the final leads nowhere.
-  The teams that are left on the other side of that series are all still in.
+- Tonight's games are the next game of each series under way, whatever its date. Each is between the
+  two teams that reached the series. No team has two, or has one after it's out.
+- A series' winner goes on to the very next series, past any byes, and only the final leads nowhere.
+  The teams that it could play there are all still in.
 - A team is at risk exactly when losing the game would put it out. The elimination games are exactly
   those with a team at risk.
 
 **Dates and the schedule**
 
 - Dates are allowed exactly when there are no more of them than games, and each day is later than
-  its series' earlier ones, and than every played or possible game on the way to that series.
-- A host is allowed exactly when it has reached the series, and runs exactly when they're positive
-  and total its length.
+  its series' earlier ones, and than every played or possible game on the way to that series. No
+  time is set aside for games without a date, so allowed dates may still be too tight to play.
+- A host is allowed exactly when it has reached the series. Runs of home games are allowed exactly
+  when each has at least one game, and they total the series' length.
 - However the playoffs go, no team has two games dated the same day.
 - The schedule has each dated game that can still be played, and the next game of each series under
   way. It has each once, and no others. It's in order of day and time, with untimed games last in
   their day, and undated ones at the end.
-- Each side of a scheduled game is its surviving teams, and none of them is out. A team's schedule
-  is the games that it could play in, with it alone on its side.
+- A scheduled game lists exactly the teams that could still play in it, and never one that's out. A
+  team's own schedule has the games that it could play in, and names only that team on its side.
 - A game is "if necessary" exactly when its series could end first.
-- `--date` keeps exactly the previews whose game is on that day. The games that are awaiting are
-  exactly the schedule's others that are undated, or on or before that day.
-- The clock is only used inside the library's call that locks and saves a file.
+- `--date` previews exactly those of tonight's games that are on that day. It lists a scheduled game
+  as awaiting exactly when the game is undated, is on an earlier day, or is on that day but can't be
+  played until other results are in.
+- No answer depends on the clock, which is only used to lock and save a file.
 
 **Recording**
 
-- In a valid file, a result is taken exactly when its two teams have a game tonight, and any
-  `--game` is that game's number.
+- In a valid file, a result is accepted exactly when its two teams' series is under way, and any
+  `--game` is the number of its next game. That game's date doesn't matter.
 - What's saved is the file's own text with something inserted in one place. What that is, and where
   it goes, is checked on every run, and not proved.
 
 **Taking back**
 
-- In a valid file, a game is taken back exactly when the two teams' last result is written as a win
-  for WINNER, any `--game` is that game's number, and the file's other results, dates and hosts are
-  all allowed without it. They always are if the series isn't over.
-- Nothing is saved if `undo` refuses. What it deletes from the text is checked on every run, and not
-  proved.
+- In a valid file, `undo` is accepted exactly when the two teams' last result is written as a win
+  for WINNER, any `--game` is that game's number, and the rest of the file is valid without it. The
+  rest always is, unless that game ended the series.
+- Nothing is saved if `undo` refuses. That it takes back just the one game is checked on every run,
+  and not proved.
 - No command but `record` and `undo` changes a file.
 
 ### Checked on every run
@@ -226,12 +229,12 @@ If one of these fails, which would be a bug, the program crashes and leaves the 
 
 - Before `record` saves, it parses the new text. That has to be a valid file with the same teams,
   series, dates, hosts, results and comments, and one more result: a win for the winner, at the end
-  of its series with the loser. It's proved that nothing is saved without this check. The check
-  itself is tested, on right and wrong edits.
-- Before `undo` saves, it makes the same check the other way round. The new text has to be a valid
-  file, and the old one has to differ from it by just that win. That too is proved to come before
-  any save, and is itself only tested.
+  of its series with the loser.
+- Before `undo` saves, it makes the same check, but for one result fewer.
 - No team is on both sides of a series, and no result could stand for both its teams.
+
+It's proved that nothing is saved without the first two checks, but they themselves are only tested.
+They ignore layout, such as spacing and which line a comment is on.
 
 ### Only tested
 
@@ -247,6 +250,8 @@ If one of these fails, which would be a bug, the program crashes and leaves the 
 - The commas, spaces and lines that `undo` removes, and that it passes its own check.
 - That `record` and then `undo` gives back the same bracket, and the same text but for any empty
   parentheses.
+- Saving: that an accepted change reaches the disk whole, and that none is lost when several people
+  record or take back results at once.
 - The titles Final and Round N, the counts that `check` prints, and the drawing.
 - Passing the command line to the proved functions, and putting their answers into words.
 
