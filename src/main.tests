@@ -1,6 +1,7 @@
 // These tests run the real main on a simulated machine.
 import server/scenarios {
-  CommandResult, check_all_or_nothing, check_concurrent, read_file, run_command, write_file,
+  CommandResult, check_all_or_nothing, check_concurrent, main_host, read_file, run_command,
+  write_file,
 }
 
 const example: [u8] = embed "../examples/playoffs.txt"
@@ -239,6 +240,21 @@ test "two researchers at once act as if one went after the other" (
 test "after a crash or a disk fault, the file has the whole result or none of it" with scenarios {
   command = each("record p Knicks Celtics", "undo p Celtics Knicks")
   with_example(() => check_all_or_nothing(command))
+}
+
+test "a save that fails at its very end exits with 4, and says to look" with scenarios {
+  (command, results) = each(("record", "(2-1, Knicks, Knicks)"), ("undo", "(2-1)"))
+  with_example(() => {
+    write_file("p", "[Knicks, Heat] best of 7 (2-1, Knicks)")
+    main_host().edit_disk(disk => { disk.syncs_before_failure = 1 })
+    expect run_command("{command} p Knicks Heat") == CommandResult {
+      exit_code: 4,
+      stderr: "bracket: \"p\": the system reported an error; "
+        + "the change may have been saved, so look at the file before trying again\n",
+    }
+
+    expect read_file("p") == "[Knicks, Heat] best of 7 {results}"
+  })
 }
 
 const dated: [u8] = embed "../examples/dated.txt"
