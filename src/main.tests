@@ -257,6 +257,58 @@ test "a save that fails at its very end exits with 4, and says to look" with sce
   })
 }
 
+// Has `attempt` run a command that changes the file, and checks the file against its exit code.
+fn expect_truthful_exit(attempt: fn(Str) -> CommandResult) {
+  before = "[A, B] best of 7 (B, A)"
+  (command, after) =
+    each(("record p A B", "[A, B] best of 7 (B, A, A)"), ("undo p A B", "[A, B] best of 7 (B)"))
+
+  write_file("p", before)
+  exit_code = attempt(command).exit_code
+  if read_file("p") == before {
+    expect exit_code is 2 | 4
+  } else {
+    expect read_file("p") == after and exit_code is 0 | 3 | 4
+  }
+}
+
+test "whichever call to the disk fails, the exit code is true of the file" with scenarios {
+  most_calls = 60
+  good_calls = each(0..=most_calls)
+  later_faults = List.filled(each(0, most_calls), 0)  // The disk recovers, or stays broken.
+  with_example(() => expect_truthful_exit(command => {
+    main_host().edit_disk(disk => { disk.failing_calls = [good_calls] + later_faults })
+    outcome = run_command(command)
+    unused = main_host().edit_disk(disk => replace(edit disk.failing_calls, []))
+
+    // The last fault comes too late, so no call was left out.
+    if good_calls == most_calls { expect unused.size > later_faults.size }
+    outcome
+  }))
+}
+
+test "if the disk fills, fails or stalls, the exit code is true of the file" with scenarios {
+  // A run that's killed has no exit code of its own.
+  with_example(() => expect_truthful_exit(command => {
+    simulate(except: [:crash, :power_loss], () => run_command(command))
+  }))
+}
+
+test "a save that's known not to have been made exits with 2" with scenarios {
+  command = each("record p Celtics Knicks", "undo p Celtics Knicks")
+  with_example(() => {
+    main_host().edit_disk(disk => { disk.free_bytes = 0 })
+    expect run_command(command)
+      == CommandResult { exit_code: 2, stderr: "bracket: \"p\": the disk is full\n" }
+
+    // This disk fails before the file has been read.
+    main_host().edit_disk(disk => { disk.failing_calls = List.filled(60, 0) })
+    expect run_command(command)
+      == CommandResult { exit_code: 2, stderr: "bracket: \"p\": the system reported an error\n" }
+    expect scenarios.read_file_bytes("p") == example
+  })
+}
+
 const dated: [u8] = embed "../examples/dated.txt"
 
 test "schedule lists the dated games in order, and then the next games with no date"
