@@ -27,6 +27,7 @@
     and comment as it was written.
 12. After `record` and then `undo` of the same result, every command answers as it did before.
 13. A refused `undo` leaves the file untouched.
+14. A `record` or `undo` that exits with 1 or 2 hasn't changed the file.
 
 ## Other rules that a user would notice
 
@@ -72,5 +73,7 @@
   whose series stands at `0-0` haven't played each other.
 - `record` and `undo` replace the file. A symbolic link to it still works, but a hard link keeps the
   old text.
+- Exit 4 is for a general fault of the disk at any point in writing the new file, so the file may
+  turn out to be unchanged. A full or read-only disk, or access that's denied, exits with 2.
 - Asking about an eliminated team isn't an error: the answer says how it went out.
 - A wrong result that `undo` can't reach is corrected by editing the file.

@@ -151,7 +151,8 @@ Awaiting results or dates:
 
 It exits with 1 for a mistake in the file or a request that's refused, with 2 for a wrong command
 line or a file that can't be read or saved, and with 3 if its output was lost. After a 3 from
-`record` or `undo`, the change has been saved.
+`record` or `undo`, the change has been saved, and after a 1 or a 2 it hasn't. They exit with 4 if a
+fault during the save leaves that in doubt. Then look at the file before you try again.
 
 ## What's proved, and what's tested
 
@@ -252,6 +253,7 @@ They ignore layout, such as spacing and which line a comment is on.
   parentheses.
 - Saving: that an accepted change reaches the disk whole, and that none is lost when several people
   record or take back results at once.
+- That a save which fails with exit 2, and not 4, hasn't changed the file.
 - The titles Final and Round N, the counts that `check` prints, and the drawing.
 - Passing the command line to the proved functions, and putting their answers into words.
 

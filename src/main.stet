@@ -64,9 +64,12 @@ fn load(file: cli.File) -> Bracket {
 
 type Change = add | take_back
 
+// A save that failed, perhaps after the new file had taken the old one's place.
+data MaybeSaved { cause: io.Error }
+
 // Runs that change the same file take turns, and the file is replaced whole or not at all.
 fn revise(file: cli.File, change: Change, played: GameResult) -> Text {
-  var announcement = ""
+  var announcement: Text? = none
   io.update(file.path(), contents => {
     // What's saved is what recording.record made of the file's own text, for this result.
     claim if succeeds and change is :add {
@@ -93,9 +96,15 @@ fn revise(file: cli.File, change: Change, played: GameResult) -> Text {
 
     announcement = revision.announcement
     revision.text.into_bytes()
-  })
+  }) catch io.Error(cause) {
+    // A save that fails has done nothing, unless its reason is `other` (see
+    // io.Error.no_effect_error). Reading the file again wouldn't settle it, since another run may
+    // have changed it by then.
+    if announcement is not none and cause.reason is :other { fail MaybeSaved { cause } }
+    fail cause
+  }
 
-  announcement
+  announcement else panic("an update that succeeds has revised the text")
 }
 
 fn run(command: Command) -> Text {
@@ -127,6 +136,10 @@ fn main() -> u8 {
       InvalidFile(invalid) => io.report(1, "{system.unquoted_line(invalid.message)}")
       Refusal(refusal) => io.report(1, "bracket: {system.unquoted_line(refusal.message)}")
       io.Error(reason) => io.report(2, "bracket: {reason}")
+      MaybeSaved(save) => io.report(
+        4,
+        "bracket: {save.cause}; the change may have been saved, so look at the file before trying again",
+      )
     }
   }
 
