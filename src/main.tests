@@ -68,6 +68,46 @@ test "a comment that would hide the lines after it is a mistake" with scenarios 
   })
 }
 
+test "a result that's written with its seed, and no quotes, is a mistake" with scenarios {
+  (command, text, place) = each(
+    (
+      "tonight p",
+      "[\"#1 Knicks\", \"#8 Heat\"] best of 3 (\n  \"#1 Knicks\"\n  #8 Heat\n)\n",
+      "3:3",
+    ),
+    ("record p Knicks Heat", "[Knicks, Heat] best of 5 (Knicks, #10 Heat\n)\n", "1:35"),
+  )
+
+  with_example(() => {
+    write_file("p", text)
+    expect run_command(command) == CommandResult {
+      exit_code: 1,
+      stderr: "p:{place}: this could be a result or a comment: "
+        + "quote the name, or put a space after the #\n",
+    }
+
+    expect read_file("p") == text
+  })
+}
+
+test "other comments can begin with a number" with scenarios {
+  text = """
+    #1 seeds host
+    Round 1 = [Knicks, Heat] best of 5 (
+      Knicks  #2OT
+      # 8 turnovers
+    )  #1 v #8
+    Final = [Round 1, [Celtics, Hawks] best of 5] best of 7
+
+    """
+
+  with_example(() => {
+    write_file("p", text)
+    expect run_command("opponents p Hawks")
+      == CommandResult { stdout: "Hawks\n  Round 1: Celtics\n  Final: Knicks or Heat\n" }
+  })
+}
+
 test "a file that can't be read, or a wrong command line, exits with 2" with scenarios {
   with_example(() => {
     expect run_command("check x")
