@@ -37,6 +37,42 @@ test "another kind of line break can come at the end of a comment, but not insid
     == "27: a comment has to end with LF or CR LF, and this is another kind of line break"
 }
 
+// What can follow a # and a number. A name can have any kind of space in it.
+table AfterNumber | text: Str           | is_like_result: Bool {
+  team            | " Heat"             | true
+  more            | "  Heat, A) # late" | true
+  space           | " "                 | true
+  tab             | "\tHeat"            | true
+  no_break        | "\u{a0}Heat"        | true
+  nothing         | ""                  | false
+  windows         | "\r"                | false
+  letters         | "OT #8 Heat"        | false
+  score           | "-0 run"            | false
+}
+
+test "a comment is refused exactly when it's among the results and reads like one" (seed: u64) {
+  // A comment can go at each |.
+  ahead = `|S|=|[|A|,|"#8 (B"|]|best of 7 |on|(|?|)|home|(|A|,|7|)|`
+  results = each("(|)", `(|1-0|,|"#8 (B"|` + "\n|A|)", "(|A|,|)")
+  file = "{ahead}{results}|\n[|S|,|C|]|best of 1|"
+  gap = each(0..file.count("|"))
+  parts = file.split('|').list()
+  (before, after) = (parts[..gap + 1].join(""), parts[gap + 1..].join(""))
+  is_in_results = 0 <= gap - ahead.count("|") < results.count("|")
+
+  plain = parse(before + after).outline()
+  for start in ["#", "#0", "# ", "##"] {
+    for ending in AfterNumber.all {
+      text = "{before}{start}{seed}{ending.text}\n{after}"
+      if is_in_results and start is "#" | "#0" and ending.is_like_result {
+        expect parse(text) fails Mistake { at, .. } and at == before.size
+      } else {
+        expect parse(text).outline() == plain
+      }
+    }
+  }
+}
+
 test "mistakes in the punctuation" {
   expect mistake_in("# nothing")
     == "10: expected a series, such as [Celtics, Heat] best of 7, but the file ends here"
