@@ -28,6 +28,7 @@
 12. After `record` and then `undo` of the same result, every command answers as it did before.
 13. A refused `undo` leaves the file untouched.
 14. A `record` or `undo` that exits with 1 or 2 hasn't changed the file.
+15. A result written like `#8 Heat` is never silently passed over.
 
 ## Other rules that a user would notice
 
@@ -65,6 +66,8 @@
 - The file is UTF-8. A byte-order mark and CR LF line endings are accepted and kept.
 - Only LF or CR LF ends a comment. If text follows another kind of line break in one, such as a lone
   CR or a word processor's line separator, the file is refused, since that text may be a result.
+- Among the results, `#8` is refused before a tab or a no-break space too, since those are spaces in
+  a name, and before a space that ends its line. With nothing after it, it's a comment.
 - If the `)` after a series' results begins its line, `record` puts the result on a new line above
   it. Otherwise it goes right after the last result.
 - `undo` removes one comma with the result, if there is one: the one before it on its line, or else

@@ -37,7 +37,9 @@ Finals = [East, West] best of 7
 - The results go in parentheses: each game's winner, in order, separated by commas or line breaks.
   They may begin with the series score so far, **in the order of the pair**. So `[A, B] best of 7
   (1-2, B)` has B leading 3-1.
-- `#` starts a comment.
+- `#` starts a comment. Inside a series' results, a comment can't begin with `#`, one or more digits
+  and a space, since `#8 Heat` could be a result. Quote the name, or put a space after the `#`.
+  `#2OT` and `# 8 turnovers` are comments anywhere, and so is `#1 seed` outside the results.
 - Case doesn't matter in a name, and nor do extra spaces around its words. The words themselves do:
   `trail   blazers` is `Trail Blazers`, but `TrailBlazers` is another name. The Turkish `ı` and `İ`
   don't match `I` and `i`.
@@ -240,8 +242,8 @@ They ignore layout, such as spacing and which line a comment is on.
 ### Only tested
 
 - Parsing the notation, which the proofs above take as given. That includes where a comment ends,
-  which series a name stands for, telling a score from a name, whether a date or a time is real, and
-  whether two spellings are the same name.
+  refusing one that reads like `#8 Heat`, which series a name stands for, telling a score from a
+  name, whether a date or a time is real, and whether two spellings are the same name.
 - Which side hosts a given game, the weekdays, that games at the same time go down the bracket, and
   the order of the previews for `--date`.
 - What a win would decide: the "If … win" lines of `tonight`, and what `record` and `undo`

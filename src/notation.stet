@@ -256,7 +256,7 @@ fn Parser.results(edit self) -> (List<Phrase>, Slot) {
   if not eat_mark(edit @input, "(") { return ([], Slot { at: end, before: " (", after: ")" }) }
 
   first = Slot { at: @input.offset() }
-  (results, ends_with_comma) = @list("a game's winner", "the results")
+  (results, ends_with_comma) = @list("a game's winner", "the results", is_in_results: true)
   same_line = results.last().map(last => Slot { at: last.end, before: ", " }) else first
   own_line = slot_above(@input.text[..@input.offset() - 1], results.last()?.start, ends_with_comma)
   (results, own_line else same_line)
@@ -264,16 +264,24 @@ fn Parser.results(edit self) -> (List<Phrase>, Slot) {
 
 // Reads phrases that are separated by commas or by line breaks, and the ) after them. Also returns
 // whether the last one has a comma. `item` and `items` are what a message calls them.
-fn Parser.list(edit self, item: Str, items: Str) -> (List<Phrase>, Bool) {
+fn Parser.list(
+  edit self,
+  item: Str,
+  items: Str,
+  is_in_results: Bool = false,
+) -> (List<Phrase>, Bool) {
   var phrases = List<Phrase>(), ends_with_comma = false
-  while not eat_mark(edit @input, ")") {
+  skip_blanks(edit @input, is_in_results)
+  while not @input.eat(")") {
     phrases.push(read_phrase(edit @input) else fail @expected("{item}, or )"))
 
-    is_on_new_line = skip_blanks(edit @input)
+    is_on_new_line = skip_blanks(edit @input, is_in_results)
     ends_with_comma = @input.eat(",")
     if not (ends_with_comma or is_on_new_line or @input.peek() == ')') {
       fail @expected("a comma, or ) after {items}")
     }
+
+    skip_blanks(edit @input, is_in_results)
   }
 
   (phrases, ends_with_comma)

@@ -18,13 +18,27 @@ pub fn key(name: Str) -> Text { unicode.name_key(single_spaced(name)) }
 fn single_spaced(text: Str) -> Text { unicode.words(text).join(" ") }
 
 // Skips white space and comments, and returns whether that passed the end of a line.
-pub fn skip_blanks(edit input: Scanner) -> ignorable Bool {
+pub fn skip_blanks(edit input: Scanner, is_in_results: Bool = false) -> ignorable Bool {
   start = input.offset()
   loop {
     _ = input.eat_chars_while(c => c.is_space())
+    if is_in_results and begins_with_seed(input) {
+      fail Mistake {
+        at: input.offset(),
+        message: "this could be a result or a comment: quote the name, or put a space after the #",
+      }
+    }
+
     if not input.eat("#") { return input.text_since(start).has('\n') }
     skip_comment(edit input)
   }
+}
+
+// Returns whether a name such as #8 Heat could come next. As in any name, a tab counts as a space.
+fn begins_with_seed(input: Scanner) -> Bool {
+  var ahead = input
+  if not ahead.eat("#") or ahead.eat_chars_while(c => c.is_digit()).is_empty() { return false }
+  ahead.peek() is some(next) and next.is_space() and not is_line_break(next)
 }
 
 // Editors disagree on whether the other line breaks end a line, so the text after one could be
