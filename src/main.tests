@@ -629,3 +629,24 @@ test "undo exits with 2 for a file that can't be read, or a wrong command line" 
     expect scenarios.read_file_bytes("p") == [0xff]
   })
 }
+
+test "a result that shares its line with a comment gets a note" with scenarios {
+  with_example(() => {
+    write_file("p", "[Knicks, Heat] best of 5 (\n  Knicks, Heat  # overtime\n)\n")
+    expect run_command("undo p Heat Knicks") == CommandResult {
+      stdout: "Undone: Heat beat Knicks in game 2 (Final).\nKnicks lead 1-0.\n",
+      stderr: "p:2: check that the comment on this line still fits\n",
+    }
+
+    expect read_file("p") == "[Knicks, Heat] best of 5 (\n  Knicks  # overtime\n)\n"
+
+    before = "[Knicks, Heat] best of 5 (\n  Knicks  # overtime\n  Heat)  # two overtimes\n"
+    write_file("p", before)
+    expect run_command("record p Knicks Heat") == CommandResult {
+      stdout: "Recorded: Knicks beat Heat in game 3 (Final).\nKnicks lead 2-1.\n",
+      stderr: "p:3: check that the comment on this line still fits\n",
+    }
+
+    expect read_file("p") == before.replace("Heat)", "Heat, Knicks)")
+  })
+}
