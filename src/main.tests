@@ -650,3 +650,46 @@ test "a result that shares its line with a comment gets a note" with scenarios {
     expect read_file("p") == before.replace("Heat)", "Heat, Knicks)")
   })
 }
+
+type Gap = space | line | windows | comment
+
+test "there's a note exactly when the result has a comment on its line, and it finds that comment" (
+  gaps: [Gap; 9],
+  shape: u8,
+  is_undo: Bool,
+) with scenarios {
+  // The result that's added or taken back is the only "#8 B".
+  shapes = if is_undo {
+    [`|(|1-0|,|"#8 B"|)`, `|(|"#1 A"|,|"#8 B"|,|)`, `|(|"#8 B"|)`, `|(|"#8 B"|,|)`]
+  } else {
+    ["", "|(|)", `|(|"#1 A"|)`, "|(|1-0|,|)"]
+  }
+
+  var text = ""
+  for at, part in (`|["#1 A", "#8 B"]|best of 7` + shapes[shape % 4]).split('|').list() {
+    text.add(
+      part + match gaps[at] {
+        :space => " "
+        :line => "\n"
+        :windows => "\r\n"
+        :comment => " # note {at}\n"
+      }
+    )
+  }
+
+  with_example(() => {
+    write_file("p", text)
+    outcome = run_command("{if is_undo { "undo" } else { "record" }} p '#8 B' '#1 A'")
+    expect outcome.exit_code == 0
+
+    saved = read_file("p") else panic("the file is there")
+    lines = if is_undo { text.lines() } else { saved.lines() }
+    line = lines.last_where(written => written.contains("#8 B")) else panic("the result is there")
+    if line.cut_text("# note").1 is some(id) {
+      index = saved.lines().find_where(kept => kept.ends_with("# note{id}")) else panic("it's kept")
+      expect outcome.stderr == "p:{index + 1}: check that the comment on this line still fits\n"
+    } else {
+      expect outcome.stderr == ""
+    }
+  })
+}
