@@ -72,6 +72,8 @@
   it. Otherwise it goes right after the last result.
 - `undo` removes one comma with the result, if there is one: the one before it on its line, or else
   the one after it, or else the one on an earlier line. Empty parentheses stay.
+- The note about a comment gives its line in the saved file. It's printed with exit 3 too, but not
+  with exit 4.
 - `undo` never changes an opening score, even one like `2-0` where only one team has won. Teams
   whose series stands at `0-0` haven't played each other.
 - `record` and `undo` replace the file. A symbolic link to it still works, but a hard link keeps the

@@ -127,6 +127,13 @@ Knicks are back in.
 later one has results, names the winner as its host, or has a date that would then be too early. It
 gives the line that's in the way, so that you can take those results back first, or edit it.
 
+The program can't know what a comment is about. So if the result that's added or taken back shares
+its line with one, `record` and `undo` make the change as usual, and add a note on standard error:
+
+```
+playoffs.txt:2: check that the comment on this line still fits
+```
+
 With [examples/dated.txt](examples/dated.txt):
 
 ```
@@ -251,6 +258,7 @@ They ignore layout, such as spacing and which line a comment is on.
 - The layout of what `record` inserts, and that it passes its own check, whatever the dates and
   hosts.
 - The commas, spaces and lines that `undo` removes, and that it passes its own check.
+- When they give the note about a comment, and its line number.
 - That `record` and then `undo` gives back the same bracket, and the same text but for any empty
   parentheses.
 - Saving: that an accepted change reaches the disk whole, and that none is lost when several people

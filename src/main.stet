@@ -62,14 +62,17 @@ fn load(file: cli.File) -> Bracket {
   results.load(text) catch mistake { fail locate(mistake, file, text) }
 }
 
+// What a command prints when it succeeds. The note goes to standard error.
+data Answer { output: Text, note: Text? = none }
+
 type Change = add | take_back
 
 // A save that failed, perhaps after the new file had taken the old one's place.
 data MaybeSaved { cause: io.Error }
 
 // Runs that change the same file take turns, and the file is replaced whole or not at all.
-fn revise(file: cli.File, change: Change, played: GameResult) -> Text {
-  var announcement: Text? = none
+fn revise(file: cli.File, change: Change, played: GameResult) -> Answer {
+  var answer: Answer? = none
   io.update(file.path(), contents => {
     // What's saved is what recording.record made of the file's own text, for this result.
     claim if succeeds and change is :add {
@@ -94,20 +97,23 @@ fn revise(file: cli.File, change: Change, played: GameResult) -> Text {
       fail locate(mistake, file, text)
     }
 
-    announcement = revision.announcement
+    note = revision.comment_line.map(
+      line => "{file.text()}:{line}: check that the comment on this line still fits"
+    )
+    answer = Answer { output: revision.announcement, note }
     revision.text.into_bytes()
   }) catch io.Error(cause) {
     // A save that fails has done nothing, unless its reason is `other` (see
     // io.Error.no_effect_error). Reading the file again wouldn't settle it, since another run may
     // have changed it by then.
-    if announcement is not none and cause.reason is :other { fail MaybeSaved { cause } }
+    if answer is not none and cause.reason is :other { fail MaybeSaved { cause } }
     fail cause
   }
 
-  announcement else panic("an update that succeeds has revised the text")
+  answer else panic("an update that succeeds has revised the text")
 }
 
-fn run(command: Command) -> Text {
+fn run(command: Command) -> Answer {
   // Only `record` and `undo` change a file, and they do that once.
   claim io.update.calls.size <= 1
   claim if command is not (:record(_, _, _, _) | :undo(_, _, _, _)) { io.update never called }
@@ -115,7 +121,7 @@ fn run(command: Command) -> Text {
   // `record` can only add a result, and `undo` can only take one back.
   claim before revise(_, change, _) { (change is :add) == (command is :record(_, _, _, _)) }
 
-  match command {
+  output = match command {
     :check(file) => report.summary(load(file))
     :draw(file) => drawing.draw(load(file))
     :opponents(file, team) => report.opponents(load(file), team)
@@ -123,15 +129,17 @@ fn run(command: Command) -> Text {
     :schedule(file, team) => report.scheduled_games(load(file), team)
     :tonight(file, options) => report.tonights_games(load(file), options.elimination, options.date)
     :record(file, winner, loser, options) =>
-      revise(file, :add, GameResult { winner, loser, number: options.game })
+      return revise(file, :add, GameResult { winner, loser, number: options.game })
     :undo(file, winner, loser, options) =>
-      revise(file, :take_back, GameResult { winner, loser, number: options.game })
+      return revise(file, :take_back, GameResult { winner, loser, number: options.game })
   }
+
+  Answer { output }
 }
 
 fn main() -> u8 {
   options = cli.read<Options>("bracket") catch e { return cli.report(e) }
-  output = run(options.command) catch e {
+  answer = run(options.command) catch e {
     return match e {
       InvalidFile(invalid) => io.report(1, "{system.unquoted_line(invalid.message)}")
       Refusal(refusal) => io.report(1, "bracket: {system.unquoted_line(refusal.message)}")
@@ -143,7 +151,9 @@ fn main() -> u8 {
     }
   }
 
-  io.with_stdout(add => add(output)) catch e {
+  // The note goes first, since it's still needed if the output is lost.
+  if answer.note is some(note) { Log.line("{system.unquoted_line(note)}") }
+  io.with_stdout(add => add(answer.output)) catch e {
     return io.report(3, "bracket: output was lost: {e}")
   }
 

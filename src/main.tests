@@ -537,6 +537,7 @@ test "undo reopens a series once, and keeps the comment beside the result" with 
     write_file("p", before)
     expect run_command("undo p Knicks Heat --game 4") == CommandResult {
       stdout: "Undone: Knicks beat Heat in game 4 (Semi).\nKnicks lead 2-1.\nHeat are back in.\n",
+      stderr: "p:7: check that the comment on this line still fits\n",
     }
 
     expect run_command("undo p Knicks Heat --game 4") == CommandResult {

@@ -2,7 +2,7 @@
 import ./bracket { Bracket }
 import ./meetings
 import ./notation { Entry, Slot }
-import ./proofreading { adds_one_win, comments }
+import ./proofreading { adds_one_win, comment_lines, comments }
 import ./report { Refusal }
 import ./results
 import ./score { Side }
@@ -13,7 +13,12 @@ import ./words
 pub data GameResult { winner: Text, loser: Text, number: Int? = none }
 
 // A file's new text, and what to say about the change.
-pub data Revision { text: Text, announcement: Text }
+pub data Revision {
+  text: Text,
+  announcement: Text,
+  // If a comment is or was beside the result, this is its line in `text`.
+  comment_line: Int? = none,
+}
 
 // `after` is `before` with something added in one place.
 pub spec fn has_one_insertion(before: [u8], after: [u8]) -> Bool {
@@ -71,7 +76,12 @@ pub fn record(text: Str, played: GameResult) -> Revision {
   side: Side = if winner == game.top { :top } else { :bottom }
   sentences = report.outcome(game, side).join("\n")
   headline = "Recorded: {winner} beat {loser} in game {number} ({game.series.title})."
-  Revision { text: updated, announcement: "{headline}\n{sentences}\n" }
+  line = notation.position(updated, slot.at).line
+  Revision {
+    text: updated,
+    announcement: "{headline}\n{sentences}\n",
+    comment_line: if comment_lines(updated).has(line) { line } else { none },
+  }
 }
 
 proof fn has_one_game(games: [Game], team: Str) {

@@ -3,7 +3,7 @@ import ./bracket { Bracket, Series }
 import ./erasing
 import ./meetings
 import ./notation { Entry, Pairing }
-import ./proofreading { comments, removes_one_win }
+import ./proofreading { comment_lines, comments, removes_one_win }
 import ./recording { GameResult, Revision }
 import ./report { Refusal }
 import ./results
@@ -99,7 +99,11 @@ pub fn undo(text: Str, played: GameResult) -> Revision {
   var announcement = "Undone: {winner} beat {loser} in {game}.\n"
   announcement.add("{standing(reopened, winner, loser)}.\n")
   if series.score.winner() is not none { announcement.add("{loser} are back in.\n") }
-  Revision { text: updated, announcement }
+
+  // The comment moves up a line if the result's comma had one to itself.
+  beside = comment_lines(text).find(notation.position(text, last.start).line)
+  comment_line = beside.map(index => comment_lines(updated)[index])
+  Revision { text: updated, announcement, comment_line }
 }
 
 fn standing(playoffs: Bracket, a: Str, b: Str) -> Text {

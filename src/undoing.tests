@@ -70,3 +70,8 @@ test "a later series that doesn't depend on it stays as it's written" {
   later = "\n[S, C] best of 3 " + each("(0-0)", "()", "home (C, 3)", "on (?, 2027-09-25)")
   expect undone(sweep + later, "A", "B").text == sweep.replace("(A, A)", "(A)") + later
 }
+
+test "a comment beside the result is found where it ends up" {
+  expect undone("[A, B] best of 5 (A # early\n,\nB # late\n)", "B", "A").comment_line == 2
+  expect undone("\u{feff}[A, B]\rbest of 5\u{2028}(A\r\nB # late\n)", "B", "A").comment_line == 2
+}
