@@ -108,6 +108,30 @@ test "other comments can begin with a number" with scenarios {
   })
 }
 
+test "a series can't have the title of an unnamed one before or after it" with scenarios {
+  advice = "so rename this series or name the other\n"
+  with_example(() => {
+    write_file(
+      "p",
+      "Round 1 = [[Hawks, Bulls] best of 1, Celtics] best of 7\n[Round 1, Knicks] best of 7\n",
+    )
+    expect run_command("opponents p Hawks") == CommandResult {
+      exit_code: 1,
+      stderr: "p:1:1: Round 1 is the title of an unnamed series that leads to this one, {advice}",
+    }
+
+    write_file(
+      "p",
+      "# The title game has no name\n[[final = [Aces, Storm] best of 1, Sky] best of 1, Lynx] best of 1\n",
+    )
+    expect run_command(each("draw p", "record p Aces Storm", "undo p Aces Storm"))
+      == CommandResult {
+        exit_code: 1,
+        stderr: "p:2:3: Final is the title of an unnamed series that this one leads to, {advice}",
+      }
+  })
+}
+
 test "a file that can't be read, or a wrong command line, exits with 2" with scenarios {
   with_example(() => {
     expect run_command("check x")
