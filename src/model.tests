@@ -14,7 +14,7 @@ type DaysLater = Int where 1 <= it <= 2
 type Layout = bare | empty | own_lines | windows
 
 // A series that has a name can stand by itself, ahead of the one that it leads to.
-type Placement = unnamed | nested | separate
+pub type Placement = unnamed | nested | separate
 
 pub table Byes | count: Int | before: Str | after: Str {
   no_bye       | 0          | ""          | ""
@@ -53,6 +53,7 @@ pub data ModelSeries {
   needed: Int,
   layout: Layout,
   placement: Placement,
+  name: Text,  // It isn't used if the series is unnamed.
   wins: Sides = Sides { top: 0, bottom: 0 },
   opening: Text? = none,
   games: List<Text> = [],
@@ -81,6 +82,7 @@ pub fn Model.of(plan: Plan) -> Model {
       needed: join.needed,
       layout: join.layout,
       placement: join.placement,
+      name: "S{index}",
     })
 
     model.begin_series(index, join)
@@ -287,13 +289,20 @@ fn Model.rounds_after(self, node: Int) -> Int {
   @byes[node].count + (next.map(index => @rounds_after(@team_count + index) + 1) else 0)
 }
 
+// Returns the series that a team, or a series' winner, has to win to be the champions.
+pub fn Model.way_from(self, node: Int) -> List<Int> {
+  next = @series.find_where(series => node == series.from.top or node == series.from.bottom)
+    else return []
+  [next] + @way_from(@team_count + next)
+}
+
 pub fn Model.round(self, index: Int) -> Int {
   rounds = List.filled_by(@team_count, team => @rounds_after(team)).max() else panic("a team")
   rounds - @rounds_after(@team_count + index)
 }
 
 pub fn Model.title(self, index: Int) -> Text {
-  if @series[index].placement is not :unnamed { return "S{index}" }
+  if @series[index].placement is not :unnamed { return @series[index].name }
   if @rounds_after(@team_count + index) == 0 { "Final" } else { "Round {@round(index)}" }
 }
 
@@ -316,13 +325,13 @@ fn Model.write(self, node: Int, edit earlier: Text) -> Text {
   series = @series[index]
   top = @write(series.from.top, edit earlier)
   bottom = @write(series.from.bottom, edit earlier)
-  var text: Text = if series.placement is :unnamed { "" } else { "S{index} = " }
+  var text: Text = if series.placement is :unnamed { "" } else { "{series.name} = " }
   text.add("[{top}, # or {index}\n {bottom}] best of {2 * series.needed - 1}")
   text.add("{series.written_dates()}{series.written_hosts()}")
   text.add("{series.written_results()} # series {index}\n")
   if series.placement is :separate and @rounds_after(node) > 0 {
     earlier.add(text)
-    text = "s{index}"
+    text = series.name.lower_ascii()
   }
 
   "{byes.before}{text}{byes.after}"

@@ -1,6 +1,9 @@
 // Checks a file by playing it in order, which turns its pairings into a bracket.
 import time { Date }
-import ./bracket { Bracket, DatedGame, Series, all_follow, is_before, is_over_before, later_of }
+import ./bracket {
+  Bracket, DatedGame, Series, all_follow, comes_before, has_series, is_before, is_over_before,
+  later_of,
+}
 import ./calendar { GameDate, are_in_order }
 import ./hosting { Hosts }
 import ./notation { Entry, Pairing }
@@ -15,6 +18,15 @@ pub fn load(text: Str) -> Bracket {
     if is_valid(final) { succeeds and is_bracket_of(final, result) } else { fails }
   } else {
     fails
+  }
+
+  // No two series on one team's way to the championship have the same title.
+  claim if succeeds {
+    every earlier: Series, later: Series {
+      if has_series(result, later) and comes_before(earlier, later) {
+        words.key(earlier.title) != words.key(later.title)
+      }
+    }
   }
 
   play(notation.parse(text))

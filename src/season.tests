@@ -156,6 +156,29 @@ test "a moved game is refused if it's out of order, or else nobody plays twice i
   }
 }
 
+test "a series can be named like a round, unless some team would have that title twice" (
+  plan: Plan,
+  renamed: Position,
+) {
+  var season = Model.of(plan)
+  if season.series.is_empty() { return }
+  index = renamed % season.series.size
+  season.series[index].placement = each(:nested, :separate)
+
+  for title in ["Final"] + List.filled_by(season.series.size, at => "Round {season.round(at)}") {
+    name = title.upper_ascii().replace(" ", "  ")
+    season.series[index].name = name
+    ways = List.filled_by(season.team_count, team => season.way_from(team))
+    file = season.file()
+    if ways.any(way => way.has(index) and way.any(other => season.title(other) == title)) {
+      expect results.load(file) fails words.Mistake { at, .. }
+        and file[at..].starts_with("{name} =")
+    } else {
+      _ = results.load(file)
+    }
+  }
+}
+
 // Unicode's line breaks. Some editor shows each of these as the end of a line.
 table LineEnd | text: Str  | must_work: Bool {
   unix        | "\n"       | true
