@@ -29,12 +29,13 @@
 13. A refused `undo` leaves the file untouched.
 14. A `record` or `undo` that exits with 1 or 2 hasn't changed the file.
 15. A result written like `#8 Heat` is never silently passed over.
+16. No two series on one team's way to the championship have the same title.
 
 ## Other rules that a user would notice
 
 - Every command refuses a file that has a mistake in it, `record` and `undo` included. Mistakes in
-  the notation are reported before wrong results, hosts or days, so the one that's shown may not be
-  the first in the file.
+  the notation or the titles are reported before wrong results, hosts or days, so the one that's
+  shown may not be the first in the file.
 - A file is one fixed knockout, with no reseeding, losers' bracket or third-place game. Its last
   series is the final, even if the file was cut off there.
 - A series' length is odd. A bye has no games.
@@ -59,7 +60,7 @@
   isn't moved to `Awaiting results or dates:`.
 - The champions' schedule is `No games are scheduled.`
 - A series with no name is called Final or Round N. Rounds are lined up from the final, and a bye
-  takes up a round.
+  takes up a round. A bye has no title, even if it has a name, and a team's name isn't one either.
 - A team can be paired directly with a later series, with no `bye` written.
 - A bracket can have at most 1,000 rounds. The spec gives no limit, but a deeper one could overflow
   the stack. There's no limit on teams or games.

@@ -34,6 +34,8 @@ Finals = [East, West] best of 7
 - A series is a pair in brackets, followed by its length. Each side is a team, another series, the
   name of an earlier series, or `bye`. A pair with a bye has no length.
 - `Name =` names a series. The last series in the file is the final, and all the others lead to it.
+- A series with no name has the title Final or Round N. Another can't be given that name if either
+  leads to the other, however many rounds apart. Series on separate branches may share a title.
 - The results go in parentheses: each game's winner, in order, separated by commas or line breaks.
   They may begin with the series score so far, **in the order of the pair**. So `[A, B] best of 7
   (1-2, B)` has B leading 3-1.
@@ -173,9 +175,9 @@ that doesn't crash. A series is *under way* once both its teams are known, until
 
 **Results**
 
-- A parsed file is accepted exactly when all its results, dates and hosts are allowed. No result
-  comes after its series is decided or, apart from `0-0`, before both teams are known. Each names
-  one of the two teams, or is an opening score that the series could reach.
+- A parsed file is accepted exactly when all its titles, results, dates and hosts are allowed. No
+  result comes after its series is decided or, apart from `0-0`, before both teams are known. Each
+  names one of the two teams, or is an opening score that the series could reach.
 - The bracket has the file's teams, byes, series names, lengths, dates and first hosts. Each side's
   wins are its part of the opening score, and the games written for its team. No result is passed
   over or counted twice.
@@ -187,6 +189,8 @@ that doesn't crash. A series is *under way* once both its teams are known, until
 - A surviving team's possible opponents are all the other survivors, each listed once, and never an
   eliminated team. Its series are listed soonest first.
 - Two survivors have exactly one series in which they could meet, and `meet` finds it.
+- No two series on one team's way to the championship have the same title. A file is refused for its
+  titles only if two would.
 - When a team is out, the series that's named as the cause is one that it reached and lost.
 
 **Tonight**

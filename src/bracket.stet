@@ -3,6 +3,7 @@ import time { Date }
 import ./calendar { GameDate, are_in_order }
 import ./hosting { Hosts }
 import ./score { Score, Side, has_majority }
+import ./words
 
 // A bracket, or the part of one that sends a single team on to the next round.
 pub type Bracket = team(Text) | bye(Bracket) | series(Series)
@@ -42,6 +43,28 @@ pub spec fn has_series(bracket: Bracket, wanted: Series) -> Bool {
 // The earlier series is on the way to the later one, which can't begin until it's over.
 pub spec fn comes_before(earlier: Series, later: Series) -> Bool {
   has_series(later.top, earlier) or has_series(later.bottom, earlier)
+}
+
+// Some series in the bracket has a title with this key.
+pub spec fn has_title(bracket: Bracket, key: Str) -> Bool {
+  match bracket {
+    :team(_) => false
+    :bye(inner) => has_title(inner, key)
+    :series(series) =>
+      words.key(series.title) == key or has_title(series.top, key) or has_title(series.bottom, key)
+  }
+}
+
+// No series has the title of one that leads to it.
+pub spec fn has_distinct_titles(bracket: Bracket) -> Bool {
+  match bracket {
+    :team(_) => true
+    :bye(inner) => has_distinct_titles(inner)
+    :series(series) => has_distinct_titles(series.top)
+      and has_distinct_titles(series.bottom)
+      and not has_title(series.top, words.key(series.title))
+      and not has_title(series.bottom, words.key(series.title))
+  }
 }
 
 // Some series that the team is in has been won by the other side.

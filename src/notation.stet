@@ -11,6 +11,7 @@ import unicode
 import ./calendar { GameDate }
 import ./hosting { Runs }
 import ./score { Length }
+import ./titles
 import ./words {
   Mistake, Phrase, eat_mark, eat_opening, read_phrase, read_phrase_until, skip_blanks,
 }
@@ -23,7 +24,7 @@ const byte_order_mark = "\u{feff}"
 pub type Entry = team(Text) | bye(Entry) | series(Pairing)
 
 pub data Pairing {
-  name: Text?,
+  name: Phrase?,
   top: Entry,
   bottom: Entry,
   rounds: Int,  // This counts the pairing itself, and the longest chain that leads to it.
@@ -62,9 +63,16 @@ type Parser {
 
 // Returns the final, which is the last series in the file.
 pub fn parse(text: Str) -> Entry {
+  claim if succeeds { titles.are_distinct(result, result.rounds(), true) }
+  claim every Parser.file returned final {
+    if titles.are_distinct(final, final.rounds(), true) { succeeds and result == final }
+  }
+
   var parser = Parser { input: scan.new(text) }
   _ = parser.input.eat(byte_order_mark)
-  parser.file()
+  final = parser.file()
+  titles.check(final)
+  final
 }
 
 // Returns the line and column of an offset as an editor would, which hides a byte-order mark.
@@ -135,7 +143,7 @@ fn Parser.series(edit self, name: Phrase?, depth: Int) -> Entry {
       (results, next_result) = @results()
       @refuse_details("a series has its length, dates, hosts and results once each, in that order")
       :series(Pairing {
-        name: name?.text,
+        name,
         top: upper,
         bottom: lower,
         rounds,

@@ -5,7 +5,7 @@ fn Entry.outline(self) -> Text {
     :series(pairing) => {
       results = pairing.results.map(result => result.text).join(";")
       sides = "{pairing.top.outline()}|{pairing.bottom.outline()}"
-      "{pairing.name else ""}<{sides}>{pairing.length}:{results}"
+      "{pairing.name?.text else ""}<{sides}>{pairing.length}:{results}"
     }
   }
 }

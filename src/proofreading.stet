@@ -46,7 +46,7 @@ fn new_results(before: Entry, after: Entry, playoffs: Bracket) -> List<NewResult
     (:team(was), :team(now), _) => if was == now { [] } else { none }
     (:bye(was), :bye(now), :bye(part)) => new_results(was, now, part)
     (:series(was), :series(now), :series(series)) => {
-      if was.name != now.name or was.length != now.length { return none }
+      if was.name?.text != now.name?.text or was.length != now.length { return none }
       if not has_same_dates_and_hosts(was, now) { return none }
       if not begins_with(now.results, was.results) { return none }
 

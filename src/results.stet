@@ -1,7 +1,7 @@
 // Checks a file by playing it in order, which turns its pairings into a bracket.
 import time { Date }
 import ./bracket {
-  Bracket, DatedGame, Series, all_follow, comes_before, has_series, is_before, is_over_before,
+  Bracket, DatedGame, Series, all_follow, has_distinct_titles, has_title, is_before, is_over_before,
   later_of,
 }
 import ./calendar { GameDate, are_in_order }
@@ -9,6 +9,7 @@ import ./hosting { Hosts }
 import ./notation { Entry, Pairing }
 import ./rulebook { are_allowed, games_in, is_allowed, is_bracket_of, is_valid, wins, wins_in }
 import ./score { Score, Side }
+import ./titles
 import ./words { Mistake, Phrase }
 
 pub fn load(text: Str) -> Bracket {
@@ -21,13 +22,7 @@ pub fn load(text: Str) -> Bracket {
   }
 
   // No two series on one team's way to the championship have the same title.
-  claim if succeeds {
-    every earlier: Series, later: Series {
-      if has_series(result, later) and comes_before(earlier, later) {
-        words.key(earlier.title) != words.key(later.title)
-      }
-    }
-  }
+  claim if succeeds { has_distinct_titles(result) }
 
   play(notation.parse(text))
 }
@@ -35,6 +30,9 @@ pub fn load(text: Str) -> Bracket {
 // Rounds are counted back from the final, so a team that starts late doesn't renumber its series.
 pub fn play(final: Entry) -> Bracket {
   claim if is_valid(final) { succeeds and is_bracket_of(final, result) } else { fails }
+  claim if succeeds {
+    has_distinct_titles(result) == titles.are_distinct(final, final.rounds(), true)
+  }
 
   play_entry(final, final.rounds(), is_final: true)
 }
@@ -45,13 +43,20 @@ fn play_entry(entry: Entry, round: Int, is_final: Bool = false) -> Bracket {
     is_bracket_of(entry, result) and result.winner() == rulebook.winner(entry)
   }
 
+  // The bracket has the titles that the parser checked.
+  claim if succeeds {
+    has_distinct_titles(result) == titles.are_distinct(entry, round, is_final) and every key: Text {
+      has_title(result, key) == titles.has_title(entry, round, is_final, key)
+    }
+  }
+
   match entry {
     :team(name) => :team(name)
     :bye(inner) => :bye(play_entry(inner, round - 1))
     :series(pairing) => {
       top = play_entry(pairing.top, round - 1)
       bottom = play_entry(pairing.bottom, round - 1)
-      title = pairing.name else if is_final { "Final" } else { "Round {round}" }
+      title = titles.of(pairing, round, is_final).text
       dates = check_dates(pairing, title, top, bottom)
       hosts = check_hosts(pairing, top.winner(), bottom.winner())
       score = play_games(pairing, top.winner(), bottom.winner())

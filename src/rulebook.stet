@@ -146,7 +146,7 @@ pub spec fn is_bracket_of(entry: Entry, playoffs: Bracket) -> Bool {
     :series(pairing) => playoffs is :series(series)
       and is_bracket_of(pairing.top, series.top)
       and is_bracket_of(pairing.bottom, series.bottom)
-      and (pairing.name is none or pairing.name == series.title)
+      and (pairing.name is none or pairing.name?.text == series.title)
       and series.dates == dates_of(pairing)
       and are_hosts_of(pairing, series.hosts, winner(pairing.top), winner(pairing.bottom))
       and series.score.length == pairing.length
