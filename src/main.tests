@@ -132,6 +132,18 @@ test "a series can't have the title of an unnamed one before or after it" with s
   })
 }
 
+test "a series that's named like a length can follow a bye" with scenarios {
+  with_example(() => {
+    write_file(
+      "p",
+      "Top = [Celtics, bye]\nBest of 3 = [Knicks, Heat] best of 3\n[Top, Best of 3] best of 7\n",
+    )
+    expect run_command("check p") == CommandResult {
+      stdout: "The results are valid. 0 of 2 series decided. 3 of 3 teams are still in.\n",
+    }
+  })
+}
+
 test "a file that can't be read, or a wrong command line, exits with 2" with scenarios {
   with_example(() => {
     expect run_command("check x")
