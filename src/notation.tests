@@ -92,7 +92,7 @@ test "mistakes in lengths and byes" {
   expect mistake_in(each("[A, B] best of 0", "[A, B] best of 2"))
     == "8: a series needs an odd number of games, so that it can't end level"
   expect mistake_in("[bye, bye]") == "1: a series can't have two byes"
-  expect mistake_in(each("[A, bye] best of 3", "[A, bye] (A)"))
+  expect mistake_in(each("[A, bye] best of 3", "[A, bye] (A)") + each("", "\nS = [B, bye]"))
     == "10: a bye has no games, so it takes no length or results"
 }
 
@@ -143,6 +143,39 @@ test "a team or a series can be named on or home" {
   expect parse("[A, {name}] best of 3 ({name}\n{name})").outline() == "<A|{name}>3:{name};{name}"
   expect parse("S = [A, B] best of 1 on (?) {name} = [S, C] best of 1").outline()
     == "{name}<S<A|B>1:|C>1:"
+}
+
+// The notation's own words, which a name may be made of too.
+table Keyword | text: Str {
+  length      | "Best of 3"
+  even_length | "best of 2"
+  dates       | "on"
+  hosts       | "home"
+  bye         | "bye"
+  score       | "2-1"
+  date        | "2027-04-18"
+  unknown     | "?"
+}
+
+test "a series' name is read as one, whatever it's made of and whatever it follows" (
+  first: Keyword,
+  more: List<Keyword>,
+) {
+  name = ([first] + more.first_items(3)).map(word => word.text).join(" ")
+  if name is "bye" | "2-1" { return }  // These need quotes, wherever they are.
+
+  earlier = "S = " + each(
+    "[A, bye]\n",
+    "[bye, [A, bye]] ",
+    "[A, B] best of 1\n",
+    "[A, B] best of 1 on (?) ",
+    "[A, B] best of 1 home (A, 1) ",
+    "[A, B] best of 1 (A) ",
+  )
+
+  named = "{name}{each("", " # (\n")}= [C, D] best of 1\n"
+  final = "[S, {name}] best of 1"
+  expect parse(earlier + named + final).outline() == parse(named + earlier + final).outline()
 }
 
 test "mistakes in dates" {
