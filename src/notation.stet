@@ -218,6 +218,13 @@ fn Parser.length(edit self) -> Length {
   }
 }
 
+// Returns whether a length comes next. With = after them, the same words name a series.
+fn begins_length(input: Scanner) -> Bool {
+  var ahead = input
+  read_phrase_until(edit ahead, begins_details)?.length() is not none
+    and not eat_mark(edit ahead, "=")
+}
+
 // Returns whether a series' dates or hosts come next.
 fn begins_details(input: Scanner) -> Bool {
   var ahead = input
@@ -320,7 +327,7 @@ fn Parser.refuse_games(self) {
   var ahead = @input
   skip_blanks(edit ahead)
   at = ahead.offset()
-  if ahead.eat("(") or read_phrase_until(edit ahead, begins_details)?.length() is not none {
+  if ahead.eat("(") or begins_length(ahead) {
     fail Mistake { at, message: "a bye has no games, so it takes no length or results" }
   }
 }
