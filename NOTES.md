@@ -2,12 +2,7 @@
 
 ## Open questions about the spec
 
-- **Can a series' last game be taken back once a later series depends on it?** The ticket doesn't
-  list this among `undo`'s refusals, but everything else has to stay as written, and every command
-  would then refuse the file. So `undo` refuses, with exit 1 and the line that's in the way, if a
-  later series has results (rule 2), has moved up to a day that the reopened series may need
-  (rule 7), or names the winner as its host. The later results have to be taken back first, or the
-  date or the host edited.
+None. The owner has settled those in REVIEWS.md.
 
 ## Rules that must always hold
 
@@ -79,6 +74,7 @@
   whose series stands at `0-0` haven't played each other.
 - `record` and `undo` replace the file. A symbolic link to it still works, but a hard link keeps the
   old text.
+- `record` and `undo` wait for another run's save, with no time limit.
 - Exit 4 is for a general fault of the disk at any point in writing the new file, so the file may
   turn out to be unchanged. A full or read-only disk, or access that's denied, exits with 2.
 - Asking about an eliminated team isn't an error: the answer says how it went out.
