@@ -235,7 +235,8 @@ that doesn't crash. A series is *under way* once both its teams are known, until
   rest always is, unless that game ended the series.
 - Nothing is saved if `undo` refuses. That it takes back just the one game is checked on every run,
   and not proved.
-- No command but `record` and `undo` changes a file.
+- No command but `record` and `undo` changes a file. Once their save has reported success, they can
+  only exit with 0 or 3.
 
 ### Checked on every run
 

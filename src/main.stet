@@ -138,6 +138,9 @@ fn run(command: Command) -> Answer {
 }
 
 fn main() -> u8 {
+  // Once a save has succeeded, the exit code says so.
+  claim if io.update returned _ { result is 0 | 3 }
+
   options = cli.read<Options>("bracket") catch e { return cli.report(e) }
   answer = run(options.command) catch e {
     return match e {
