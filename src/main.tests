@@ -730,3 +730,126 @@ test "there's a note exactly when the result has a comment on its line, and it f
     }
   })
 }
+
+const midway = """
+  East = [[Celtics, bye], [Knicks, Heat] best of 3 (Heat, Knicks, Knicks)] best of 5 (1-2)
+  [East, [Suns, Lakers] best of 5 (Suns)] best of 7
+
+  """
+
+test "draw shows a series that starts a round late" with scenarios {
+  with_example(() => {
+    write_file("p", midway)
+    expect run_command("draw p") == CommandResult {
+      stdout: """
+        Celtics ────── bye ── Celtics ─ 1 ┐
+                          East, best of 5 ├─ ? ─┐
+        Knicks ───────── 2 ┐              │     │
+        Round 1, best of 3 ├─ Knicks ── 2 ┘     │
+        Heat ─────────── 1 ┘                    │
+                               Final, best of 7 ├─ ?
+                              Suns ──── 1 ┐     │
+                       Round 2, best of 5 ├─ ? ─┘
+                              Lakers ── 0 ┘
+
+        """,
+    }
+  })
+}
+
+test "opponents lists every survivor's road, down the bracket" with scenarios {
+  with_example(() => {
+    write_file("p", midway)
+    expect run_command("opponents p") == CommandResult {
+      stdout: """
+        Celtics
+          East: Knicks
+          Final: Suns or Lakers
+
+        Knicks
+          East: Celtics
+          Final: Suns or Lakers
+
+        Suns
+          Round 2: Lakers
+          Final: Celtics or Knicks
+
+        Lakers
+          Round 2: Suns
+          Final: Celtics or Knicks
+
+        """,
+    }
+  })
+}
+
+test "meet names the teams in the order that they were given" with scenarios {
+  with_example(() => {
+    write_file("p", midway)
+    expect run_command("meet p lakers Knicks")
+      == CommandResult { stdout: "Lakers and Knicks could meet in one series: Final, best of 7.\n" }
+  })
+}
+
+test "tonight --elimination leaves out a game that puts nobody at risk" with scenarios {
+  with_example(() => {
+    write_file("p", midway)
+    expect run_command("tonight p --elimination") == CommandResult {
+      stdout: """
+        East, best of 5: Celtics v Knicks, game 4. Knicks lead 2-1.
+          Elimination game for Celtics.
+          If Celtics win: The series is tied 2-2.
+          If Knicks win: Knicks take the series 3-1, and Celtics are out.
+            Knicks go on to play Suns or Lakers (Final).
+
+        """,
+    }
+  })
+}
+
+test "an eliminated team's schedule says how it went out" with scenarios {
+  with_example(() => {
+    write_file("p", midway)
+    expect run_command("schedule p Heat")
+      == CommandResult { stdout: "Heat are out: they lost 2-1 to Knicks (Round 1).\n" }
+  })
+}
+
+test "a mistake is located past CR LF line endings and a comment" with scenarios {
+  with_example(() => {
+    write_file("p", "[Aces, Lynx] best of 3 (\r\n  Aces\r\n  Aces  # the title\r\n  Lynx\r\n)\r\n")
+    expect run_command("check p") == CommandResult {
+      exit_code: 1,
+      stderr: "p:4:3: the series is already over: Aces won it 2-0\n",
+    }
+  })
+}
+
+test "a wrong title is reported before a wrong result that's above it" with scenarios {
+  with_example(() => {
+    write_file(
+      "p",
+      "Semi = [Aces, Storm] best of 1 (Sky)\nFinal = [Semi, Sky] best of 1\n[Final, Lynx] best of 1\n",
+    )
+    expect run_command(each("check p", "record p Aces Storm", "undo p Aces Storm"))
+      == CommandResult {
+        exit_code: 1,
+        stderr: "p:2:1: Final is the title of an unnamed series that this one leads to, "
+          + "so rename this series or name the other\n",
+      }
+  })
+}
+
+test "undo won't reopen a series whose winner hosts the next" with scenarios {
+  before = "Semi = [Knicks, Heat] best of 3 (Knicks, Knicks)\n[Semi, Celtics] best of 3 home (Knicks, 1-1-1)\n"
+  with_example(() => {
+    write_file("p", before)
+    expect run_command("undo p Knicks Heat") == CommandResult {
+      exit_code: 1,
+      stderr: "bracket: taking back game 2 (Semi) would leave a mistake on line 2: "
+        + "Knicks can't host a series that they haven't reached\n",
+    }
+
+    expect read_file("p") == before
+  })
+}
