@@ -289,6 +289,14 @@ proof fn has_the_teams_of_its_series(bracket: Bracket, series: Series, team: Str
   }
 }
 
+pub proof fn only_entrants_meet(bracket: Bracket, a: Str, b: Str) {
+  claim every series: Series {
+    if has_series(bracket, series) and series.is_between(a, b) {
+      is_entered(bracket, a) and is_entered(bracket, b)
+    }
+  }
+}
+
 // No team has two places in a bracket, so no series does.
 pub proof fn series_has_one_place(last: Series, series: Series) {
   claim not comes_before(last, last) by {

@@ -6,9 +6,10 @@ import time { Date }
 import ./bracket { Bracket }
 import ./drawing
 import ./notation
-import ./recording { GameResult }
+import ./recording
 import ./report { Refusal }
 import ./results
+import ./revising { GameResult }
 import ./undoing
 import ./words { Mistake }
 

@@ -72,24 +72,6 @@ fn begins_with(phrases: [Phrase], first: [Phrase]) -> Bool {
 }
 
 // Returns a valid file's comments, in order.
-pub fn comments(text: Str) -> List<Str> { text.split('\n').filter_map(line => comment_in(line)) }
-
-// Returns the number of the line that each of them is on.
-pub fn comment_lines(text: Str) -> List<Int> {
-  var numbers = List<Int>()
-  for index, line in text.lines() {
-    if comment_in(line) is not none { numbers.push(index + 1) }
-  }
-
-  numbers
-}
-
-fn comment_in(line: Str) -> Str? {
-  var is_in_quotes = false
-  for at, byte in line.bytes {
-    if byte == '"' { is_in_quotes = not is_in_quotes }
-    if byte == '#' and not is_in_quotes { return line[at..] }
-  }
-
-  none
+pub fn comments(text: Str) -> List<Str> {
+  text.split('\n').filter_map(line => words.comment_in(line))
 }

@@ -1,24 +1,14 @@
 // Adds a result to a file's text. It only ever inserts, so the comments and the layout are kept.
 import ./bracket { Bracket }
 import ./meetings
-import ./notation { Entry, Slot }
-import ./proofreading { adds_one_win, comment_lines, comments }
+import ./notation { Entry }
+import ./proofreading { adds_one_win, comments }
 import ./report { Refusal }
 import ./results
-import ./score { Side }
+import ./revising { GameResult, Matchup, Revision, find_matchup }
+import ./rulebook { is_bracket_of }
 import ./tonight { Game }
 import ./words
-
-// The names are as they were typed. If there's a game number, it has to be this game's.
-pub data GameResult { winner: Text, loser: Text, number: Int? = none }
-
-// A file's new text, and what to say about the change.
-pub data Revision {
-  text: Text,
-  announcement: Text,
-  // If a comment is or was beside the result, this is its line in `text`.
-  comment_line: Int? = none,
-}
 
 // `after` is `before` with something added in one place.
 pub spec fn has_one_insertion(before: [u8], after: [u8]) -> Bool {
@@ -27,16 +17,22 @@ pub spec fn has_one_insertion(before: [u8], after: [u8]) -> Bool {
   }
 }
 
+// One of the games is between the two teams, and has the number, if one is given.
+spec fn is_next_game(games: [Game], a: Str, b: Str, number: Int?) -> Bool {
+  any game in games {
+    ((game.top, game.bottom) == (a, b) or (game.top, game.bottom) == (b, a))
+      and (number is none or number == game.series.score.games_played() + 1)
+  }
+}
+
 pub fn record(text: Str, played: GameResult) -> Revision {
   claim if succeeds { has_one_insertion(text.bytes, result.text.bytes) }
 
   // A result is taken exactly when it's the next game of a series under way.
-  claim if results.load(text) returns playoffs
+  claim if notation.parse(text) returns final
+      and results.play(final) returns playoffs
       and report.two_teams_named(playoffs, played.winner, played.loser) returns (winner, loser) {
-    succeeds == any game in tonight.games(playoffs) {
-      ((game.top, game.bottom) == (winner, loser) or (game.top, game.bottom) == (loser, winner))
-        and (played.number is none or played.number == game.series.score.games_played() + 1)
-    }
+    succeeds == is_next_game(tonight.games(playoffs), winner, loser, played.number)
   } else {
     fails
   }
@@ -52,43 +48,40 @@ pub fn record(text: Str, played: GameResult) -> Revision {
   final = notation.parse(text)
   playoffs = results.play(final)
   (winner, loser) = report.two_teams_named(playoffs, played.winner, played.loser)
-  games = tonight.games(playoffs)
-  game = games.first_where(open => open.has_team(winner) and open.has_team(loser))
-    else fail not_playing(playoffs, winner, loser)
+  matchup = next_to_play(final, playoffs, winner, loser, played.number)
 
-  // A team has one game at most, so no other game could have had the number that was given.
-  proof has_one_game(games, winner)
-
-  number = game.series.score.next_game()
-  if played.number is some(given) and given != number {
-    fail Refusal {
-      message: "the next game of {game.top} v {game.bottom} is game {number}, not game {given}",
-    }
-  }
-
-  slot = slot_for(final, winner, loser)
+  slot = matchup.pairing.next_result
   updated = insert(text, slot.at, "{slot.before}{words.spelled(winner)}{slot.after}")
   if not adds_one_win(final, updated, played.winner, played.loser)
       or comments(updated) != comments(text) {
     panic("the new result would have spoiled the file")
   }
 
-  side: Side = if winner == game.top { :top } else { :bottom }
-  sentences = report.outcome(game, side).join("\n")
-  headline = "Recorded: {winner} beat {loser} in game {number} ({game.series.title})."
-  line = notation.position(updated, slot.at).line
   Revision {
     text: updated,
-    announcement: "{headline}\n{sentences}\n",
-    comment_line: if comment_lines(updated).has(line) { line } else { none },
+    announcement: announcement(matchup, winner, loser),
+    comment_line: revising.comment_line(updated, slot.at, updated),
   }
 }
 
-proof fn has_one_game(games: [Game], team: Str) {
-  require games.count(game => game.top == team or game.bottom == team) <= 1
-  claim every i in 0..games.size {
-    every j in 0..i { not (games[i].has_team(team) and games[j].has_team(team)) }
+// Finds the two teams' series, and refuses unless it's under way and `number` is its next game's.
+fn next_to_play(final: Entry, playoffs: Bracket, a: Str, b: Str, number: Int?) -> Matchup {
+  from final, playoffs
+  proved require is_bracket_of(final, playoffs)
+  claim succeeds == is_next_game(tonight.games(playoffs), a, b, number)
+
+  matchup = find_matchup(final, playoffs, a, b) else fail not_playing(playoffs, a, b)
+  if matchup.series.score.winner() is not none { fail not_playing(playoffs, a, b) }
+  prove tonight.games(playoffs).count(game => game.series == matchup.series) == 1
+
+  next = matchup.series.score.next_game()
+  if number is some(given) and given != next {
+    fail Refusal {
+      message: "the next game of {matchup.top} v {matchup.bottom} is game {next}, not game {given}",
+    }
   }
+
+  matchup
 }
 
 fn not_playing(playoffs: Bracket, a: Str, b: Str) -> Refusal {
@@ -101,27 +94,10 @@ fn not_playing(playoffs: Bracket, a: Str, b: Str) -> Refusal {
   Refusal { message }
 }
 
-// Finds the pairing that has one of the two teams on each side.
-fn slot_for(entry: Entry, a: Str, b: Str) -> read Slot {
-  from entry
-
-  match entry {
-    :team(_) => panic("two different teams part at some pairing")
-    :bye(inner) => slot_for(inner, a, b)
-    :series(pairing) => match (has_team(pairing.top, a), has_team(pairing.top, b)) {
-      (true, true) => slot_for(pairing.top, a, b)
-      (false, false) => slot_for(pairing.bottom, a, b)
-      else => pairing.next_result
-    }
-  }
-}
-
-fn has_team(entry: Entry, team: Str) -> Bool {
-  match entry {
-    :team(name) => name == team
-    :bye(inner) => has_team(inner, team)
-    :series(pairing) => has_team(pairing.top, team) or has_team(pairing.bottom, team)
-  }
+fn announcement(matchup: Matchup, winner: Str, loser: Str) -> Text {
+  game = "game {matchup.series.score.next_game()} ({matchup.series.title})"
+  sentences = report.outcome(matchup.next_game(), matchup.side_of(winner)).join("\n")
+  "Recorded: {winner} beat {loser} in {game}.\n{sentences}\n"
 }
 
 fn insert(text: Str, at: Size, added: Str) -> Text {

@@ -117,6 +117,19 @@ pub fn Score.after_win(self, side: Side) -> Score {
   }
 }
 
+// Returns the score before the last game, which `side` won.
+pub fn Score.before_win(self, side: Side) -> Score {
+  require @wins(side) > 0
+  claim result.length == @length
+    and result.wins(side) == @wins(side) - 1
+    and result.wins(side.other()) == @wins(side.other())
+
+  match side {
+    :top => Score { ..self, top: @top - 1 }
+    :bottom => Score { ..self, bottom: @bottom - 1 }
+  }
+}
+
 // Returns whether `side` is out if it loses the next game.
 pub fn Score.faces_elimination(self, side: Side) -> Bool {
   claim result == (@winner() is none and 2 * (@wins(side.other()) + 1) > @length)

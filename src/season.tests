@@ -5,9 +5,10 @@ import ./answers { Answers }
 import ./drawing
 import ./model { Model, Plan, Position, names }
 import ./picture
-import ./recording { GameResult }
+import ./recording
 import ./report { Refusal }
 import ./results
+import ./revising { GameResult }
 import ./undoing
 import ./words
 

@@ -68,6 +68,10 @@ pub fn games(playoffs: Bracket, next: NextSeries? = none) -> List<Game> {
       and has_advanced(game.series.bottom, game.bottom)
   }
 
+  claim every game in result {
+    has_series(playoffs, game.series) and game.series.is_between(game.top, game.bottom)
+  }
+
   // Each winner goes on to the very next series. Only the final leads out of `playoffs`.
   claim every game in result {
     if ends_in(playoffs, game.series) { game.next == next } else { leads_on(playoffs, game) }

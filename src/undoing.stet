@@ -1,20 +1,16 @@
 // Takes back the last game between two teams.
-import ./bracket { Bracket, Series }
+import ./bracket { Bracket }
 import ./erasing
-import ./meetings
 import ./notation { Entry, Pairing }
-import ./proofreading { comment_lines, comments, removes_one_win }
-import ./recording { GameResult, Revision }
+import ./proofreading { comments, removes_one_win }
 import ./report { Refusal }
 import ./results
+import ./revising { GameResult, Revision, find_matchup }
 import ./rulebook {
   games_played, has_pairing, is_between, is_bracket_of, is_undecided_between, is_valid, is_win_for,
   lacks_last_game,
 }
 import ./words
-
-// A series as it's written, and as it stands.
-data Matchup { pairing: read Pairing, series: read Series }
 
 // The two teams' last game is written as a win for `winner`, and has the number, if one is given.
 spec fn is_last_game(final: Entry, winner: Str, loser: Str, number: Int?) -> Bool {
@@ -54,7 +50,9 @@ pub fn undo(text: Str, played: GameResult) -> Revision {
   playoffs = results.play(final)
   (winner, loser) = report.two_teams_named(playoffs, played.winner, played.loser)
   unplayed = Refusal { message: "{winner} and {loser} haven't played each other" }
-  Matchup { pairing, series } = find_matchup(final, playoffs, winner, loser) else fail unplayed
+  matchup = find_matchup(final, playoffs, winner, loser) else fail unplayed
+  pairing = matchup.pairing
+  series = matchup.series
   prove every other: Pairing {
     if has_pairing(final, other) and is_between(other, winner, loser) { other == pairing }
   } by {
@@ -83,7 +81,7 @@ pub fn undo(text: Str, played: GameResult) -> Revision {
   }
 
   // A later series' results, dates or host may be right only because this one is over.
-  reopened = results.play(without_last_game(final, playoffs, winner, loser)) catch mistake {
+  _ = results.play(without_last_game(final, playoffs, winner, loser)) catch mistake {
     line = notation.position(text, mistake.at).line
     fail Refusal {
       message: "taking back {game} would leave a mistake on line {line}: {mistake.message}",
@@ -97,48 +95,12 @@ pub fn undo(text: Str, played: GameResult) -> Revision {
   }
 
   var announcement = "Undone: {winner} beat {loser} in {game}.\n"
-  announcement.add("{standing(reopened, winner, loser)}.\n")
+  score = series.score.before_win(matchup.side_of(winner))
+  announcement.add("{report.standing(score, matchup.top, matchup.bottom)}.\n")
   if series.score.winner() is not none { announcement.add("{loser} are back in.\n") }
 
-  // The comment moves up a line if the result's comma had one to itself.
-  beside = comment_lines(text).find(notation.position(text, last.start).line)
-  comment_line = beside.map(index => comment_lines(updated)[index])
+  comment_line = revising.comment_line(text, last.start, updated)
   Revision { text: updated, announcement, comment_line }
-}
-
-fn standing(playoffs: Bracket, a: Str, b: Str) -> Text {
-  series = meetings.meeting_place(playoffs, a, b) else panic("both teams are in again")
-  if series.top.winner() == a {
-    report.standing(series.score, a, b)
-  } else {
-    report.standing(series.score, b, a)
-  }
-}
-
-// Finds the series that both teams have reached. `playoffs` is the bracket of `entry`.
-fn find_matchup(entry: Entry, playoffs: Bracket, a: Str, b: Str) -> Matchup? {
-  from entry, playoffs
-  proved require is_bracket_of(entry, playoffs)
-  claim if result is some(found) {
-    has_pairing(entry, found.pairing)
-      and is_between(found.pairing, a, b)
-      and found.series.score.games_played() == games_played(found.pairing)
-  } else {
-    every pairing: Pairing {
-      not (has_pairing(entry, pairing) and is_between(pairing, a, b))
-    }
-  }
-
-  match (entry, playoffs) {
-    (:bye(inner), :bye(part)) => find_matchup(inner, part, a, b)
-    (:series(pairing), :series(series)) => {
-      proof rulebook.bracket_has_the_files_winner(pairing.top, series.top)
-      if series.is_between(a, b) { return Matchup { pairing, series } }
-      find_matchup(pairing.top, series.top, a, b)
-        else find_matchup(pairing.bottom, series.bottom, a, b)
-    }
-    else => none
-  }
 }
 
 // Returns the entry without that series' last result. The rest keep their places in the file.

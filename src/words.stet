@@ -58,6 +58,18 @@ fn is_line_break(c: Char) -> Bool {
   c is '\n' | '\r' | '\u{b}' | '\u{c}' | '\u{85}' | '\u{2028}' | '\u{2029}'
 }
 
+// Returns the comment on one line of a valid file. Proofreading relies on this, so the code that
+// edits a file mustn't.
+pub fn comment_in(line: Str) -> Str? {
+  var is_in_quotes = false
+  for at, byte in line.bytes {
+    if byte == '"' { is_in_quotes = not is_in_quotes }
+    if byte == '#' and not is_in_quotes { return line[at..] }
+  }
+
+  none
+}
+
 // Consumes `mark` if it's the next thing after any blanks.
 pub fn eat_mark(edit input: Scanner, mark: Str) -> Bool {
   skip_blanks(edit input)
