@@ -46,20 +46,20 @@ pub fn find_matchup(
 ) -> Matchup? {
   from entry, playoffs, next
   proved require is_bracket_of(entry, playoffs)
-  claim if result is some(found) {
-    has_pairing(entry, found.pairing)
-      and is_between(found.pairing, a, b)
-      and found.series.score.games_played() == games_played(found.pairing)
-  } else {
-    every pairing: Pairing {
-      not (has_pairing(entry, pairing) and is_between(pairing, a, b))
-    }
+
+  // It's the one pairing between the two teams, and the one series.
+  claim every pairing: Pairing {
+    (has_pairing(entry, pairing) and is_between(pairing, a, b))
+      == (result is some(found) and found.pairing == pairing)
   }
 
-  // It's the one series between the two teams.
   claim every series: Series {
     (has_series(playoffs, series) and series.is_between(a, b))
       == (result is some(found) and found.series == series)
+  }
+
+  claim if result is some(found) {
+    found.series.score.games_played() == games_played(found.pairing)
   }
 
   // Its teams, and the series that it leads to, are those that `tonight` would give.
@@ -77,6 +77,8 @@ pub fn find_matchup(
     (:bye(inner), :bye(part)) => find_matchup(inner, part, a, b, next)
     (:series(pairing), :series(series)) => {
       proof rulebook.bracket_has_the_files_winner(pairing.top, series.top)
+      proof rulebook.paired_teams_are_entered(pairing.top, series.top, a, b)
+      proof rulebook.paired_teams_are_entered(pairing.bottom, series.bottom, a, b)
       proof bracket.only_entrants_meet(series.top, a, b)
       proof bracket.only_entrants_meet(series.bottom, a, b)
       if series.is_between(a, b) {

@@ -218,58 +218,21 @@ pub proof fn bracket_has_the_files_winner(entry: Entry, playoffs: Bracket) {
   claim if is_bracket_of(entry, playoffs) { playoffs.winner() == winner(entry) }
 }
 
-proof fn paired_teams_are_entered(
-  entry: Entry,
-  playoffs: Bracket,
-  pairing: Pairing,
-  a: Str,
-  b: Str,
-) {
-  claim if is_bracket_of(entry, playoffs)
-      and has_pairing(entry, pairing)
-      and is_between(pairing, a, b) {
-    is_entered(playoffs, a) and is_entered(playoffs, b)
-  }
-
-  match (entry, playoffs) {
-    (:bye(inner), :bye(part)) => paired_teams_are_entered(inner, part, pairing, a, b)
-    (:series(last), :series(series)) => {
-      bracket_has_the_files_winner(last.top, series.top)
-      paired_teams_are_entered(last.top, series.top, pairing, a, b)
-      paired_teams_are_entered(last.bottom, series.bottom, pairing, a, b)
+pub proof fn paired_teams_are_entered(entry: Entry, playoffs: Bracket, a: Str, b: Str) {
+  claim every pairing: Pairing {
+    if is_bracket_of(entry, playoffs)
+        and has_pairing(entry, pairing)
+        and is_between(pairing, a, b) {
+      is_entered(playoffs, a) and is_entered(playoffs, b)
     }
-    else => {}
-  }
-}
-
-// No team has two places in a bracket, so two teams play each other in one series at most.
-pub proof fn teams_are_paired_once(
-  entry: Entry,
-  playoffs: Bracket,
-  one: Pairing,
-  other: Pairing,
-  a: Str,
-  b: Str,
-) {
-  require is_bracket_of(entry, playoffs)
-  claim if has_pairing(entry, one)
-      and is_between(one, a, b)
-      and has_pairing(entry, other)
-      and is_between(other, a, b) {
-    one == other
   }
 
   match (entry, playoffs) {
-    (:bye(inner), :bye(part)) => teams_are_paired_once(inner, part, one, other, a, b)
+    (:bye(inner), :bye(part)) => paired_teams_are_entered(inner, part, a, b)
     (:series(last), :series(series)) => {
       bracket_has_the_files_winner(last.top, series.top)
-      bracket_has_the_files_winner(last.bottom, series.bottom)
-      paired_teams_are_entered(last.top, series.top, one, a, b)
-      paired_teams_are_entered(last.top, series.top, other, a, b)
-      paired_teams_are_entered(last.bottom, series.bottom, one, a, b)
-      paired_teams_are_entered(last.bottom, series.bottom, other, a, b)
-      teams_are_paired_once(last.top, series.top, one, other, a, b)
-      teams_are_paired_once(last.bottom, series.bottom, one, other, a, b)
+      paired_teams_are_entered(last.top, series.top, a, b)
+      paired_teams_are_entered(last.bottom, series.bottom, a, b)
     }
     else => {}
   }

@@ -5,12 +5,20 @@ import ./notation { Entry, Pairing }
 import ./proofreading { comments, removes_one_win }
 import ./report { Refusal }
 import ./results
-import ./revising { GameResult, Revision, find_matchup }
+import ./revising { GameResult, Matchup, Revision, find_matchup }
 import ./rulebook {
   games_played, has_pairing, is_between, is_bracket_of, is_undecided_between, is_valid, is_win_for,
   lacks_last_game,
 }
-import ./words
+import ./words { Phrase }
+
+// The game to take back.
+data LastGame {
+  matchup: Matchup,
+  name: Text,  // This is what a message calls it, such as "game 4 (East)".
+  written: read Phrase,
+  previous: read Phrase?,  // This is the result before it, if there is one.
+}
 
 // The two teams' last game is written as a win for `winner`, and has the number, if one is given.
 spec fn is_last_game(final: Entry, winner: Str, loser: Str, number: Int?) -> Bool {
@@ -49,58 +57,73 @@ pub fn undo(text: Str, played: GameResult) -> Revision {
   final = notation.parse(text)
   playoffs = results.play(final)
   (winner, loser) = report.two_teams_named(playoffs, played.winner, played.loser)
-  unplayed = Refusal { message: "{winner} and {loser} haven't played each other" }
-  matchup = find_matchup(final, playoffs, winner, loser) else fail unplayed
-  pairing = matchup.pairing
-  series = matchup.series
-  prove every other: Pairing {
-    if has_pairing(final, other) and is_between(other, winner, loser) { other == pairing }
-  } by {
-    rulebook.teams_are_paired_once(final, playoffs, other, pairing, winner, loser)
-  }
+  game = last_game(final, playoffs, winner, loser, played.number)
+  check_rest(text, without_last_game(final, playoffs, winner, loser), game)
 
-  last = pairing.results.last() else fail unplayed
-  if last.score() == (0, 0) { fail unplayed }
-
-  number = series.score.games_played()
-  if played.number is some(given) and given != number {
-    fail Refusal {
-      message: "the last game of {winner} v {loser} is game {number}, not game {given}",
-    }
-  }
-
-  game = "game {number} ({series.title})"
-  if last.score() is not none {
-    fail Refusal {
-      message: "{game} is only in the opening score {last.text}, which doesn't say who won it",
-    }
-  }
-
-  if words.key(last.text) != words.key(winner) {
-    fail Refusal { message: "{loser} won the last game against {winner}, which is {game}" }
-  }
-
-  // A later series' results, dates or host may be right only because this one is over.
-  _ = results.play(without_last_game(final, playoffs, winner, loser)) catch mistake {
-    line = notation.position(text, mistake.at).line
-    fail Refusal {
-      message: "taking back {game} would leave a mistake on line {line}: {mistake.message}",
-    }
-  }
-
-  updated = erasing.without_result(text, last, pairing.results.get(pairing.results.size - 2))
+  updated = erasing.without_result(text, game.written, game.previous)
   if not removes_one_win(text, updated, played.winner, played.loser)
       or comments(updated) != comments(text) {
     panic("taking back the result would have spoiled the file")
   }
 
-  var announcement = "Undone: {winner} beat {loser} in {game}.\n"
-  score = series.score.before_win(matchup.side_of(winner))
-  announcement.add("{report.standing(score, matchup.top, matchup.bottom)}.\n")
-  if series.score.winner() is not none { announcement.add("{loser} are back in.\n") }
+  Revision {
+    text: updated,
+    announcement: announcement(game, winner, loser),
+    comment_line: revising.comment_line(text, game.written.start, updated),
+  }
+}
 
-  comment_line = revising.comment_line(text, last.start, updated)
-  Revision { text: updated, announcement, comment_line }
+// Finds the two teams' last game, and refuses unless it's the one that was asked for.
+fn last_game(final: Entry, playoffs: Bracket, winner: Str, loser: Str, number: Int?) -> LastGame {
+  from final, playoffs
+  proved require is_bracket_of(final, playoffs)
+  claim succeeds == is_last_game(final, winner, loser, number)
+
+  unplayed = Refusal { message: "{winner} and {loser} haven't played each other" }
+  matchup = find_matchup(final, playoffs, winner, loser) else fail unplayed
+  listed = matchup.pairing.results
+  written = listed.last() else fail unplayed
+  if written.score() == (0, 0) { fail unplayed }
+
+  last = matchup.series.score.games_played()
+  if number is some(given) and given != last {
+    fail Refusal { message: "the last game of {winner} v {loser} is game {last}, not game {given}" }
+  }
+
+  name = "game {last} ({matchup.series.title})"
+  if written.score() is not none {
+    fail Refusal {
+      message: "{name} is only in the opening score {written.text}, which doesn't say who won it",
+    }
+  }
+
+  if words.key(written.text) != words.key(winner) {
+    fail Refusal { message: "{loser} won the last game against {winner}, which is {name}" }
+  }
+
+  LastGame { matchup, name, written, previous: listed.get(listed.size - 2) }
+}
+
+// A later series' results, dates or host may be right only because the game ended its series.
+// `rest` is what the text says without that game.
+fn check_rest(text: Str, rest: Entry, game: LastGame) {
+  claim succeeds == is_valid(rest)
+
+  _ = results.play(rest) catch mistake {
+    line = notation.position(text, mistake.at).line
+    fail Refusal {
+      message: "taking back {game.name} would leave a mistake on line {line}: {mistake.message}",
+    }
+  }
+}
+
+fn announcement(game: LastGame, winner: Str, loser: Str) -> Text {
+  matchup = game.matchup
+  reopened = matchup.series.score.before_win(matchup.side_of(winner))
+  var text = "Undone: {winner} beat {loser} in {game.name}.\n"
+  text.add("{report.standing(reopened, matchup.top, matchup.bottom)}.\n")
+  if matchup.series.score.winner() is not none { text.add("{loser} are back in.\n") }
+  text
 }
 
 // Returns the entry without that series' last result. The rest keep their places in the file.
