@@ -1,7 +1,6 @@
 // Takes a result out of a file's text. It only ever deletes, and never reaches into a comment.
-import scan
 import unicode
-import ./words { Phrase }
+import ./words { Phrase, comma_after }
 
 // Returns the text without `last`, which ends its list, or the comma that it needed. `previous` is
 // the result before it.
@@ -21,12 +20,6 @@ fn spare_comma(text: Str, last: Phrase, previous: Phrase?) -> Size? {
   before = if previous is some(earlier) { comma_after(text, earlier) } else { none }
   if before is some(at) and not text[at..last.start].has('\n') { return at }
   comma_after(text, last) else before
-}
-
-fn comma_after(text: Str, phrase: Phrase) -> Size? {
-  var rest = scan.new(text[phrase.end..])
-  has_comma = words.eat_mark(edit rest, ",") catch _ { panic("the parser has read these comments") }
-  if has_comma { phrase.end + rest.offset() - 1 } else { none }
 }
 
 // Removes a piece of a line, with the spaces on one side of it, or the line if that's all it has.

@@ -7,7 +7,6 @@
 //     hosts   = "home" "(" the first host, then runs of games such as 2-2-1 ")"
 //     results = "(" a series score or a game's winner, then more winners ")"
 import scan { Scanner }
-import unicode
 import ./calendar { GameDate }
 import ./hosting { Runs }
 import ./score { Length }
@@ -32,7 +31,7 @@ pub data Pairing {
   dates: List<WrittenDate>,
   hosts: WrittenHosts?,
   results: List<Phrase>,
-  next_result: Slot,
+  parentheses: Parentheses,
 }
 
 // The date is none if it's written as ?.
@@ -40,8 +39,8 @@ pub data WrittenDate { date: GameDate?, at: Size }
 
 pub data WrittenHosts { first: Phrase, runs: Runs }
 
-// Where in the file another result belongs, and the punctuation that goes around it.
-pub data Slot { at: Size, before: Text = "", after: Text = "" }
+// The part of the file that's between the parentheses of a series' results, or where they would go.
+pub type Parentheses = around(start: Size, end: Size) | missing(at: Size)
 
 pub fn Entry.rounds(self) -> Int {
   match self {
@@ -140,7 +139,7 @@ fn Parser.series(edit self, name: Phrase?, depth: Int) -> Entry {
       length = @length()
       dates = @dates()
       hosts = @hosts(length)
-      (results, next_result) = @results()
+      (results, parentheses) = @results()
       @refuse_details("a series has its length, dates, hosts and results once each, in that order")
       :series(Pairing {
         name,
@@ -151,7 +150,7 @@ fn Parser.series(edit self, name: Phrase?, depth: Int) -> Entry {
         dates,
         hosts,
         results,
-        next_result,
+        parentheses,
       })
     }
   }
@@ -233,8 +232,7 @@ fn begins_details(input: Scanner) -> Bool {
 
 fn Parser.dates(edit self) -> List<WrittenDate> {
   if not eat_opening(edit @input, "on") { return [] }
-  (phrases, _) = @list("a date", "the dates")
-  phrases.map(phrase => written_date(phrase))
+  @list("a date", "the dates").map(phrase => written_date(phrase))
 }
 
 fn written_date(phrase: Phrase) -> WrittenDate {
@@ -251,7 +249,7 @@ fn written_date(phrase: Phrase) -> WrittenDate {
 
 fn Parser.hosts(edit self, length: Length) -> WrittenHosts? {
   if not eat_opening(edit @input, "home") { return none }
-  (phrases, _) = @list("a host or its runs", "the hosts")
+  phrases = @list("a host or its runs", "the hosts")
   [first, written] = phrases else fail Mistake {
     at: phrases.get(2)?.start else @input.offset() - 1,
     message: "expected just the first host and the runs of games, as in home (Celtics, 2-2-1)",
@@ -266,58 +264,32 @@ fn Parser.hosts(edit self, length: Length) -> WrittenHosts? {
   WrittenHosts { first, runs: Runs.of(sizes, length) else fail wrong_runs }
 }
 
-fn Parser.results(edit self) -> (List<Phrase>, Slot) {
-  end = unicode.split_suffix_where(@input.text[..@input.offset()], c => c.is_space()).0.size
-  if not eat_mark(edit @input, "(") { return ([], Slot { at: end, before: " (", after: ")" }) }
+fn Parser.results(edit self) -> (List<Phrase>, Parentheses) {
+  at = @input.offset()
+  if not eat_mark(edit @input, "(") { return ([], :missing(at)) }
 
-  first = Slot { at: @input.offset() }
-  (results, ends_with_comma) = @list("a game's winner", "the results", is_in_results: true)
-  same_line = results.last().map(last => Slot { at: last.end, before: ", " }) else first
-  own_line = slot_above(@input.text[..@input.offset() - 1], results.last()?.start, ends_with_comma)
-  (results, own_line else same_line)
+  start = @input.offset()
+  results = @list("a game's winner", "the results", is_in_results: true)
+  (results, :around(start, @input.offset() - 1))
 }
 
-// Reads phrases that are separated by commas or by line breaks, and the ) after them. Also returns
-// whether the last one has a comma. `item` and `items` are what a message calls them.
-fn Parser.list(
-  edit self,
-  item: Str,
-  items: Str,
-  is_in_results: Bool = false,
-) -> (List<Phrase>, Bool) {
-  var phrases = List<Phrase>(), ends_with_comma = false
+// Reads phrases that are separated by commas or by line breaks, and the ) after them. `item` and
+// `items` are what a message calls them.
+fn Parser.list(edit self, item: Str, items: Str, is_in_results: Bool = false) -> List<Phrase> {
+  var phrases = List<Phrase>()
   skip_blanks(edit @input, is_in_results)
   while not @input.eat(")") {
     phrases.push(read_phrase(edit @input) else fail @expected("{item}, or )"))
 
     is_on_new_line = skip_blanks(edit @input, is_in_results)
-    ends_with_comma = @input.eat(",")
-    if not (ends_with_comma or is_on_new_line or @input.peek() == ')') {
+    if not (@input.eat(",") or is_on_new_line or @input.peek() == ')') {
       fail @expected("a comma, or ) after {items}")
     }
 
     skip_blanks(edit @input, is_in_results)
   }
 
-  (phrases, ends_with_comma)
-}
-
-// If a ) begins its line, the next result gets a new line above it. That keeps a comment after the
-// last result with that result. `text` is the file up to the ).
-fn slot_above(text: Str, last_result: Size?, has_commas: Bool) -> Slot? {
-  (above, closing_indent) = unicode.split_suffix_where(text, c => c.is_space() and c != '\n')
-  if not above.ends_with("\n") { return none }
-
-  indent: Text = if last_result is some(at) { indent_at(text, at) } else { "{closing_indent}  " }
-  comma = if has_commas { "," } else { "" }
-  line_end = if above.ends_with("\r\n") { "\r\n" } else { "\n" }
-  Slot { at: above.size, before: indent, after: "{comma}{line_end}" }
-}
-
-// Returns the spaces and tabs that begin the line which `at` is on.
-fn indent_at(text: Str, at: Size) -> Str {
-  line_start = if text[..at].find_last('\n') is some(line_break) { line_break + 1 } else { 0 }
-  unicode.split_prefix_where(text[line_start..], c => c is ' ' | '\t').0
+  phrases
 }
 
 // Looks ahead for a length, dates, hosts or results after a bye.

@@ -1,5 +1,6 @@
-// Adds a result to a file's text. It only ever inserts, so the comments and the layout are kept.
+// Records the next game between two teams.
 import ./bracket { Bracket }
+import ./inserting { has_one_insertion }
 import ./meetings
 import ./notation { Entry }
 import ./proofreading { adds_one_win, comments }
@@ -8,14 +9,6 @@ import ./results
 import ./revising { GameResult, Matchup, Revision, find_matchup }
 import ./rulebook { is_bracket_of }
 import ./tonight { Game }
-import ./words
-
-// `after` is `before` with something added in one place.
-pub spec fn has_one_insertion(before: [u8], after: [u8]) -> Bool {
-  after.size >= before.size and any at in 0..=before.size {
-    after[..at] == before[..at] and after[at + after.size - before.size..] == before[at..]
-  }
-}
 
 // One of the games is between the two teams, and has the number, if one is given.
 spec fn is_next_game(games: [Game], a: Str, b: Str, number: Int?) -> Bool {
@@ -50,8 +43,8 @@ pub fn record(text: Str, played: GameResult) -> Revision {
   (winner, loser) = report.two_teams_named(playoffs, played.winner, played.loser)
   matchup = next_to_play(final, playoffs, winner, loser, played.number)
 
-  slot = matchup.pairing.next_result
-  updated = insert(text, slot.at, "{slot.before}{words.spelled(winner)}{slot.after}")
+  slot = inserting.next_slot(text, matchup.pairing)
+  updated = inserting.with_result(text, slot, winner)
   if not adds_one_win(final, updated, played.winner, played.loser)
       or comments(updated) != comments(text) {
     panic("the new result would have spoiled the file")
@@ -98,10 +91,4 @@ fn announcement(matchup: Matchup, winner: Str, loser: Str) -> Text {
   game = "game {matchup.series.score.next_game()} ({matchup.series.title})"
   sentences = report.outcome(matchup.next_game(), matchup.side_of(winner)).join("\n")
   "Recorded: {winner} beat {loser} in {game}.\n{sentences}\n"
-}
-
-fn insert(text: Str, at: Size, added: Str) -> Text {
-  claim has_one_insertion(text.bytes, result.bytes)
-
-  "{text[..at]}{added}{text[at..]}"
 }

@@ -76,6 +76,13 @@ pub fn eat_mark(edit input: Scanner, mark: Str) -> Bool {
   input.eat(mark)
 }
 
+// Returns where the comma after a phrase is, if it has one. The text has been parsed already.
+pub fn comma_after(text: Str, phrase: Phrase) -> Size? {
+  var rest = scan.new(text[phrase.end..])
+  has_comma = eat_mark(edit rest, ",") catch _ { panic("the parser has read these comments") }
+  if has_comma { phrase.end + rest.offset() - 1 } else { none }
+}
+
 // Returns the next phrase, or none if punctuation or the end of the file comes first.
 pub fn read_phrase(edit input: Scanner) -> Phrase? {
   skip_blanks(edit input)
