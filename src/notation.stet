@@ -232,7 +232,7 @@ fn begins_details(input: Scanner) -> Bool {
 
 fn Parser.dates(edit self) -> List<WrittenDate> {
   if not eat_opening(edit @input, "on") { return [] }
-  @list("a date", "the dates").map(phrase => written_date(phrase))
+  @list("a date", "the dates", skip_blanks).map(phrase => written_date(phrase))
 }
 
 fn written_date(phrase: Phrase) -> WrittenDate {
@@ -249,7 +249,7 @@ fn written_date(phrase: Phrase) -> WrittenDate {
 
 fn Parser.hosts(edit self, length: Length) -> WrittenHosts? {
   if not eat_opening(edit @input, "home") { return none }
-  phrases = @list("a host or its runs", "the hosts")
+  phrases = @list("a host or its runs", "the hosts", skip_blanks)
   [first, written] = phrases else fail Mistake {
     at: phrases.get(2)?.start else @input.offset() - 1,
     message: "expected just the first host and the runs of games, as in home (Celtics, 2-2-1)",
@@ -269,24 +269,31 @@ fn Parser.results(edit self) -> (List<Phrase>, Parentheses) {
   if not eat_mark(edit @input, "(") { return ([], :missing(at)) }
 
   start = @input.offset()
-  results = @list("a game's winner", "the results", is_in_results: true)
+  results = @list("a game's winner", "the results", words.skip_blanks_among_results)
   (results, :around(start, @input.offset() - 1))
 }
 
 // Reads phrases that are separated by commas or by line breaks, and the ) after them. `item` and
-// `items` are what a message calls them.
-fn Parser.list(edit self, item: Str, items: Str, is_in_results: Bool = false) -> List<Phrase> {
+// `items` are what a message calls them, and `skip_gap` passes the blanks around each.
+fn Parser.list(
+  edit self,
+  item: Str,
+  items: Str,
+  skip_gap: fn(edit Scanner) fails Mistake,
+) -> List<Phrase> {
   var phrases = List<Phrase>()
-  skip_blanks(edit @input, is_in_results)
+  skip_gap(edit @input)
   while not @input.eat(")") {
     phrases.push(read_phrase(edit @input) else fail @expected("{item}, or )"))
 
-    is_on_new_line = skip_blanks(edit @input, is_in_results)
+    gap_start = @input.offset()
+    skip_gap(edit @input)
+    is_on_new_line = @input.text_since(gap_start).has('\n')
     if not (@input.eat(",") or is_on_new_line or @input.peek() == ')') {
       fail @expected("a comma, or ) after {items}")
     }
 
-    skip_blanks(edit @input, is_in_results)
+    skip_gap(edit @input)
   }
 
   phrases

@@ -17,22 +17,32 @@ pub fn key(name: Str) -> Text { unicode.name_key(single_spaced(name)) }
 
 fn single_spaced(text: Str) -> Text { unicode.words(text).join(" ") }
 
-// Skips white space and comments, and returns whether that passed the end of a line.
-pub fn skip_blanks(edit input: Scanner, is_in_results: Bool = false) -> ignorable Bool {
-  start = input.offset()
+// Skips white space and comments.
+pub fn skip_blanks(edit input: Scanner) {
   loop {
-    _ = input.eat_chars_while(c => c.is_space())
-    if is_in_results and begins_with_seed(input) {
+    skip_spaces(edit input)
+    if not input.eat("#") { return }
+    skip_comment(edit input)
+  }
+}
+
+// The same, but refuses a comment that may have been meant as a result, such as #8 Heat.
+pub fn skip_blanks_among_results(edit input: Scanner) {
+  loop {
+    skip_spaces(edit input)
+    if begins_with_seed(input) {
       fail Mistake {
         at: input.offset(),
         message: "this could be a result or a comment: quote the name, or put a space after the #",
       }
     }
 
-    if not input.eat("#") { return input.text_since(start).has('\n') }
+    if not input.eat("#") { return }
     skip_comment(edit input)
   }
 }
+
+fn skip_spaces(edit input: Scanner) { _ = input.eat_chars_while(c => c.is_space()) }
 
 // Returns whether a name such as #8 Heat could come next. As in any name, a tab counts as a space.
 fn begins_with_seed(input: Scanner) -> Bool {
