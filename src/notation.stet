@@ -6,14 +6,15 @@
 //     dates   = "on" "(" a date or "?" for each game ")"
 //     hosts   = "home" "(" the first host, then runs of games such as 2-2-1 ")"
 //     results = "(" a series score or a game's winner, then more winners ")"
+part details
+
 import scan { Scanner }
+import unicode
 import ./calendar { GameDate }
 import ./hosting { Runs }
 import ./score { Length }
 import ./titles
-import ./words {
-  Mistake, Phrase, eat_mark, eat_opening, read_phrase, read_phrase_until, skip_blanks,
-}
+import ./words { Mistake, Phrase, eat_mark, eat_opening, read_phrase, skip_blanks }
 
 // Everything that walks a bracket recurses once for each round, so the stack needs a limit.
 pub const max_rounds = 1000
@@ -132,27 +133,10 @@ fn Parser.series(edit self, name: Phrase?, depth: Int) -> Entry {
   match take (top, bottom) {
     (none, none) => fail Mistake { at: start, message: "a series can't have two byes" }
     (some(entry), none) | (none, some(entry)) => {
-      @refuse_games()
+      @refuse_details_after_bye()
       :bye(entry)
     }
-    (some(upper), some(lower)) => {
-      length = @length()
-      dates = @dates()
-      hosts = @hosts(length)
-      (results, parentheses) = @results()
-      @refuse_details("a series has its length, dates, hosts and results once each, in that order")
-      :series(Pairing {
-        name,
-        top: upper,
-        bottom: lower,
-        rounds,
-        length,
-        dates,
-        hosts,
-        results,
-        parentheses,
-      })
-    }
+    (some(upper), some(lower)) => :series(@details(name, upper, lower, rounds))
   }
 }
 
@@ -205,117 +189,6 @@ fn Parser.add_name(edit self, name: Phrase) {
   }
 
   @names[key] = name.start
-}
-
-fn Parser.length(edit self) -> Length {
-  missing = Mistake { at: @input.offset(), message: "expected a length, such as best of 7" }
-  phrase = read_phrase_until(edit @input, begins_details) else fail missing
-  games = phrase.length() else fail missing
-  Length.of(games) else fail Mistake {
-    at: phrase.start,
-    message: "a series needs an odd number of games, so that it can't end level",
-  }
-}
-
-// Returns whether a length comes next. With = after them, the same words name a series.
-fn begins_length(input: Scanner) -> Bool {
-  var ahead = input
-  read_phrase_until(edit ahead, begins_details)?.length() is not none
-    and not eat_mark(edit ahead, "=")
-}
-
-// Returns whether a series' dates or hosts come next.
-fn begins_details(input: Scanner) -> Bool {
-  var ahead = input
-  eat_opening(edit ahead, "on") or eat_opening(edit ahead, "home")
-}
-
-fn Parser.dates(edit self) -> List<WrittenDate> {
-  if not eat_opening(edit @input, "on") { return [] }
-  @list("a date", "the dates", skip_blanks).map(phrase => written_date(phrase))
-}
-
-fn written_date(phrase: Phrase) -> WrittenDate {
-  date = GameDate.parse(phrase.text)
-  if phrase.is_quoted or (date is none and phrase.text != "?") {
-    fail Mistake {
-      at: phrase.start,
-      message: "expected a real date, such as 2027-04-18 or 2027-04-18 19:30, or ? if it's unknown",
-    }
-  }
-
-  WrittenDate { date, at: phrase.start }
-}
-
-fn Parser.hosts(edit self, length: Length) -> WrittenHosts? {
-  if not eat_opening(edit @input, "home") { return none }
-  phrases = @list("a host or its runs", "the hosts", skip_blanks)
-  [first, written] = phrases else fail Mistake {
-    at: phrases.get(2)?.start else @input.offset() - 1,
-    message: "expected just the first host and the runs of games, as in home (Celtics, 2-2-1)",
-  }
-
-  wrong_runs = Mistake {
-    at: written.start,
-    message: "expected runs of one or more games that total {length}, with a - between them",
-  }
-
-  sizes = written.run_sizes() else fail wrong_runs
-  WrittenHosts { first, runs: Runs.of(sizes, length) else fail wrong_runs }
-}
-
-fn Parser.results(edit self) -> (List<Phrase>, Parentheses) {
-  at = @input.offset()
-  if not eat_mark(edit @input, "(") { return ([], :missing(at)) }
-
-  start = @input.offset()
-  results = @list("a game's winner", "the results", words.skip_blanks_among_results)
-  (results, :around(start, @input.offset() - 1))
-}
-
-// Reads phrases that are separated by commas or by line breaks, and the ) after them. `item` and
-// `items` are what a message calls them, and `skip_gap` passes the blanks around each.
-fn Parser.list(
-  edit self,
-  item: Str,
-  items: Str,
-  skip_gap: fn(edit Scanner) fails Mistake,
-) -> List<Phrase> {
-  var phrases = List<Phrase>()
-  skip_gap(edit @input)
-  while not @input.eat(")") {
-    phrases.push(read_phrase(edit @input) else fail @expected("{item}, or )"))
-
-    gap_start = @input.offset()
-    skip_gap(edit @input)
-    is_on_new_line = @input.text_since(gap_start).has('\n')
-    if not (@input.eat(",") or is_on_new_line or @input.peek() == ')') {
-      fail @expected("a comma, or ) after {items}")
-    }
-
-    skip_gap(edit @input)
-  }
-
-  phrases
-}
-
-// Looks ahead for a length, dates, hosts or results after a bye.
-fn Parser.refuse_games(self) {
-  @refuse_details("a bye has no games, so it takes no dates or hosts")
-
-  var ahead = @input
-  skip_blanks(edit ahead)
-  at = ahead.offset()
-  if ahead.eat("(") or begins_length(ahead) {
-    fail Mistake { at, message: "a bye has no games, so it takes no length or results" }
-  }
-}
-
-// Looks ahead for dates or hosts where there can't be any.
-fn Parser.refuse_details(self, message: Str) {
-  var ahead = @input
-  skip_blanks(edit ahead)
-  if begins_details(ahead) { fail Mistake { at: ahead.offset(), message } }
 }
 
 fn Parser.expected(self, what: Str) -> Mistake {

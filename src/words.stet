@@ -15,7 +15,7 @@ const letters = ascii_set_where(c => c is 'a'..='z' | 'A'..='Z')
 // Two spellings are the same name if they have the same key. It ignores case and extra spaces.
 pub fn key(name: Str) -> Text { unicode.name_key(single_spaced(name)) }
 
-fn single_spaced(text: Str) -> Text { unicode.words(text).join(" ") }
+pub fn single_spaced(text: Str) -> Text { unicode.words(text).join(" ") }
 
 // Skips white space and comments.
 pub fn skip_blanks(edit input: Scanner) {
@@ -125,23 +125,6 @@ pub fn eat_opening(edit input: Scanner, keyword: Str) -> Bool {
   if not eat_mark(edit ahead, "(") { return false }
   input = ahead
   true
-}
-
-// Reads a phrase, but stops before its last word if `is_next_part` holds there.
-pub fn read_phrase_until(
-  edit input: Scanner,
-  is_next_part: fn(Scanner) -> Bool fails Mistake,
-) -> Phrase? {
-  skip_blanks(edit input)
-  var shorter = input
-  phrase = try read_phrase(edit input)
-  written = input.text[phrase.start..phrase.end]
-  (first_words, _) = unicode.split_suffix_where(written, c => not c.is_space())
-  if phrase.is_quoted or not (shorter.eat(first_words) and is_next_part(shorter)) { return phrase }
-
-  input = shorter
-  end = phrase.start + unicode.trim(first_words).size
-  Phrase { ..phrase, text: single_spaced(first_words), end }
 }
 
 // Returns a name as it has to be written in the file, which is in quotes only if it needs them.
