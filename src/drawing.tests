@@ -1,7 +1,7 @@
-import ./results
+import ./checking
 
 test "a finished series ends in its winner" {
-  expect draw(results.load("[A, B] best of 1 (B)")) == """
+  expect draw(checking.load("[A, B] best of 1 (B)")) == """
     A ──────────── 0 ┐
     Final, best of 1 ├─ B
     B ──────────── 1 ┘
@@ -10,7 +10,7 @@ test "a finished series ends in its winner" {
 }
 
 test "late starts, byes, long scores and wide characters all line up" {
-  playoffs = results.load("""
+  playoffs = checking.load("""
     Upper = [[A, [東京, Montréal] best of 21 (11-9)] best of 1 (東京), bye]
     [Upper, [[E, F] best of 3 (0-2), [[G, H] best of 1, bye]] best of 1] best of 3
     """)

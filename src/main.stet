@@ -4,11 +4,11 @@ import io
 import system
 import time { Date }
 import ./bracket { Bracket }
+import ./checking
 import ./drawing
 import ./notation
 import ./recording
 import ./report { Refusal }
-import ./results
 import ./revising { GameResult }
 import ./undoing
 import ./words { Mistake }
@@ -60,7 +60,7 @@ fn locate(mistake: Mistake, file: cli.File, text: Str) -> InvalidFile {
 
 fn load(file: cli.File) -> Bracket {
   text = io.read_text(file.path())
-  results.load(text) catch mistake { fail locate(mistake, file, text) }
+  checking.load(text) catch mistake { fail locate(mistake, file, text) }
 }
 
 // What a command prints when it succeeds. The note goes to standard error.

@@ -1,10 +1,10 @@
-import ./results
+import ./checking
 
 const five_teams =
   "[[[A, B] best of 3 (1-0), [C, D] best of 3 (0-2)] best of 3, [E, bye]] best of 3"
 
 fn opponents_of(team: Str) -> Text? {
-  playoffs = results.load(five_teams)
+  playoffs = checking.load(five_teams)
   (try road(playoffs, team))
     .map(ahead => "{ahead.series.title} {ahead.opponents.join("")}")
     .join(", ")
@@ -18,7 +18,7 @@ test "a team's road lists the survivors that it could play in each series" {
 }
 
 test "two survivors have a meeting place, and an eliminated team has a defeat" {
-  playoffs = results.load(five_teams)
+  playoffs = checking.load(five_teams)
   expect meeting_place(playoffs, "D", "B")?.title == "Round 2"
   expect meeting_place(playoffs, "D", each("C", "D")) is none
   expect defeat(playoffs, "C") is some(lost)

@@ -13,7 +13,6 @@ import unicode
 import ./calendar { GameDate }
 import ./hosting { Runs }
 import ./score { Length }
-import ./titles
 import ./words { Mistake, Phrase, eat_mark, eat_opening, read_phrase, skip_blanks }
 
 // Everything that walks a bracket recurses once for each round, so the stack needs a limit.
@@ -63,16 +62,9 @@ type Parser {
 
 // Returns the final, which is the last series in the file.
 pub fn parse(text: Str) -> Entry {
-  claim if succeeds { titles.are_distinct(result, result.rounds(), true) }
-  claim every Parser.file returned final {
-    if titles.are_distinct(final, final.rounds(), true) { succeeds and result == final }
-  }
-
   var parser = Parser { input: scan.new(text) }
   _ = parser.input.eat(byte_order_mark)
-  final = parser.file()
-  titles.check(final)
-  final
+  parser.file()
 }
 
 // Returns the line and column of an offset as an editor would, which hides a byte-order mark.

@@ -1,9 +1,9 @@
 // Reads a file back before it's saved, to check that one win came or went and nothing else changed.
 // It mustn't use the helpers that edit, or one slip could get into both the edit and its check.
 import ./bracket { Bracket, Series }
+import ./checking
 import ./notation { Entry, Pairing }
-import ./results
-import ./rulebook { is_valid }
+import ./rulebook { is_valid_file }
 import ./words { Phrase }
 
 // A result that's only in the new file, and the series that it's in.
@@ -12,11 +12,12 @@ data NewResult { written: read Phrase, series: read Series }
 // Returns whether `updated` is a valid file that says all that `before` did, and has one more
 // result: a win for `winner`, at the end of its series with `loser`.
 pub fn adds_one_win(before: Entry, updated: Str, winner: Str, loser: Str) -> Bool {
-  claim if result { notation.parse(updated) returns after and is_valid(after) }
+  claim if result {
+    notation.parse(updated) returns after and is_valid_file(after)
+  }
 
-  after = notation.parse(updated) catch _ { return false }
-  playoffs = results.play(after) catch _ { return false }
-  some([added]) = new_results(before, after, playoffs) else return false
+  after = checking.check(updated) catch _ { return false }
+  some([added]) = new_results(before, after.final, after.playoffs) else return false
   (some(top), some(bottom)) =
     (added.series.top.winner(), added.series.bottom.winner()) else return false
 
@@ -28,11 +29,12 @@ pub fn adds_one_win(before: Entry, updated: Str, winner: Str, loser: Str) -> Boo
 
 // Returns whether `updated` is a valid file that says all that `text` did, but for that one result.
 pub fn removes_one_win(text: Str, updated: Str, winner: Str, loser: Str) -> Bool {
-  claim if result { notation.parse(updated) returns after and is_valid(after) }
+  claim if result {
+    notation.parse(updated) returns after and is_valid_file(after)
+  }
 
-  after = notation.parse(updated) catch _ { return false }
-  _ = results.play(after) catch _ { return false }
-  adds_one_win(after, text, winner, loser)
+  after = checking.check(updated) catch _ { return false }
+  adds_one_win(after.final, text, winner, loser)
 }
 
 fn is_same_name(a: Str, b: Str) -> Bool { words.key(a) == words.key(b) }

@@ -1,13 +1,12 @@
 // Records the next game between two teams.
 import ./bracket { Bracket }
+import ./checking { CheckedFile }
 import ./inserting { has_one_insertion }
 import ./meetings
-import ./notation { Entry }
+import ./notation
 import ./proofreading { adds_one_win, comments }
 import ./report { Refusal }
-import ./results
 import ./revising { GameResult, Matchup, Revision, find_matchup }
-import ./rulebook { is_bracket_of }
 import ./tonight { Game }
 
 // One of the games is between the two teams, and has the number, if one is given.
@@ -22,10 +21,12 @@ pub fn record(text: Str, played: GameResult) -> Revision {
   claim if succeeds { has_one_insertion(text.bytes, result.text.bytes) }
 
   // A result is taken exactly when it's the next game of a series under way.
-  claim if notation.parse(text) returns final
-      and results.play(final) returns playoffs
-      and report.two_teams_named(playoffs, played.winner, played.loser) returns (winner, loser) {
-    succeeds == is_next_game(tonight.games(playoffs), winner, loser, played.number)
+  claim if checking.check(text) returns file
+      and report.two_teams_named(file.playoffs, played.winner, played.loser) returns (
+        winner,
+        loser,
+      ) {
+    succeeds == is_next_game(tonight.games(file.playoffs), winner, loser, played.number)
   } else {
     fails
   }
@@ -38,14 +39,13 @@ pub fn record(text: Str, played: GameResult) -> Revision {
 
   claim if succeeds { comments(result.text) == comments(text) }
 
-  final = notation.parse(text)
-  playoffs = results.play(final)
-  (winner, loser) = report.two_teams_named(playoffs, played.winner, played.loser)
-  matchup = next_to_play(final, playoffs, winner, loser, played.number)
+  file = checking.check(text)
+  (winner, loser) = report.two_teams_named(file.playoffs, played.winner, played.loser)
+  matchup = next_to_play(file, winner, loser, played.number)
 
   slot = inserting.next_slot(text, matchup.pairing)
   updated = inserting.with_result(text, slot, winner)
-  if not adds_one_win(final, updated, played.winner, played.loser)
+  if not adds_one_win(file.final, updated, played.winner, played.loser)
       or comments(updated) != comments(text) {
     panic("the new result would have spoiled the file")
   }
@@ -58,12 +58,12 @@ pub fn record(text: Str, played: GameResult) -> Revision {
 }
 
 // Finds the two teams' series, and refuses unless it's under way and `number` is its next game's.
-fn next_to_play(final: Entry, playoffs: Bracket, a: Str, b: Str, number: Int?) -> Matchup {
-  from final, playoffs
-  proved require is_bracket_of(final, playoffs)
-  claim succeeds == is_next_game(tonight.games(playoffs), a, b, number)
+fn next_to_play(file: CheckedFile, a: Str, b: Str, number: Int?) -> Matchup {
+  from file
+  claim succeeds == is_next_game(tonight.games(file.playoffs), a, b, number)
 
-  matchup = find_matchup(final, playoffs, a, b) else fail not_playing(playoffs, a, b)
+  playoffs = file.playoffs
+  matchup = find_matchup(file.final, playoffs, a, b) else fail not_playing(playoffs, a, b)
   if matchup.series.score.winner() is not none { fail not_playing(playoffs, a, b) }
   prove tonight.games(playoffs).count(game => game.series == matchup.series) == 1
 

@@ -75,7 +75,7 @@ test "a result can be added and taken back however the series is spaced" (
   }
 
   updated = record(text, GameResult { winner: "B", loser: "#1" }).text
-  :series(series) = results.load(updated) else panic("the file is one series")
+  :series(series) = checking.load(updated) else panic("the file is one series")
   expect (series.score.top, series.score.bottom) == (if is_started { 2 } else { 0 }, 1)
 
   // The text is as it was, but for any parentheses that the result brought with it.
@@ -84,7 +84,7 @@ test "a result can be added and taken back however the series is spaced" (
 
   if is_started {
     shorter = undoing.undo(text, GameResult { winner: "#1", loser: "B" }).text
-    expect results.load(shorter) == results.load("[\"#1\", B] best of 7 (1-0)")
+    expect checking.load(shorter) == checking.load("[\"#1\", B] best of 7 (1-0)")
     expect comments(shorter) == comments(text)
   }
 }

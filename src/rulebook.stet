@@ -1,11 +1,12 @@
 // What a file's results, dates and hosts mean, and which are allowed. Only claims use this, and it
-// counts the results as they were written, where results.stet plays them one at a time.
+// counts the results as they were written, where checking.stet plays them one at a time.
 import time { Date }
 import ./bracket { Bracket, is_entered, is_over_before }
 import ./calendar { GameDate, are_in_order }
 import ./hosting { Hosts }
 import ./notation { Entry, Pairing }
 import ./score { Side }
+import ./titles
 import ./words { Phrase }
 
 pub spec fn is_win_for(written: Phrase, team: Str) -> Bool {
@@ -135,6 +136,11 @@ pub spec fn is_valid(entry: Entry) -> Bool {
       and are_hosts_allowed(pairing, winner(pairing.top), winner(pairing.bottom))
       and are_allowed(pairing, winner(pairing.top), winner(pairing.bottom))
   }
+}
+
+// A whole file also needs titles that tell a team's series apart.
+pub spec fn is_valid_file(final: Entry) -> Bool {
+  titles.are_distinct(final, final.rounds(), true) and is_valid(final)
 }
 
 // The bracket has the file's teams, byes, names, lengths, dates and hosts, and each score is the

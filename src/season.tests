@@ -2,12 +2,12 @@
 import time { Date }
 import ./almanac { When }
 import ./answers { Answers }
+import ./checking
 import ./drawing
 import ./model { Model, Plan, Position, names }
 import ./picture
 import ./recording
 import ./report { Refusal }
-import ./results
 import ./revising { GameResult }
 import ./undoing
 import ./words
@@ -16,7 +16,7 @@ import ./words
 type Step = next_game(Position, Bool) | any_result(Position, Position)
 
 fn expect_same_answers(season: Model) {
-  playoffs = results.load(season.file())
+  playoffs = checking.load(season.file())
   answers = Answers.of(season)
   expect report.summary(playoffs) == answers.check()
   expect report.opponents(playoffs, none) == answers.all_opponents()
@@ -56,7 +56,7 @@ fn take_step(edit season: Model, step: Step) {
     expect recorded.text == season.file()
     expect recorded.announcement == Answers.of(before).record(winner, loser)
     expect_same_answers(season)
-    expect results.load(undoing.undo(recorded.text, played).text) == results.load(before.file())
+    expect checking.load(undoing.undo(recorded.text, played).text) == checking.load(before.file())
   } else {
     expect recording.record(before.file(), played) fails Refusal { .. }
   }
@@ -67,7 +67,7 @@ test "whole playoffs agree with the model" (plan: Plan, steps: List<Step>) {
   expect_same_answers(season)
   for step in steps { take_step(edit season, step) }
   while not season.open_series().is_empty() { take_step(edit season, :next_game(0, true)) }
-  expect report.summary(results.load(season.file())).contains("Champions: ")
+  expect report.summary(checking.load(season.file())).contains("Champions: ")
 }
 
 // Tries to take back a game between every two teams, and returns the playoffs after each that
@@ -113,7 +113,7 @@ test "each day's games agree with the model" (plan: Plan, steps: List<Step>) {
   var season = Model.of(plan)
   for step in steps.first_items(5) { take_step(edit season, step) }
 
-  playoffs = results.load(season.file())
+  playoffs = checking.load(season.file())
   answers = Answers.of(season)
   last_day =
     season.series.flat_map(series => series.dates.filter_map(date => date?.day)).max() else 0
@@ -145,7 +145,7 @@ test "a moved game is refused if it's out of order, or else nobody plays twice i
   (index, game, when) = dated[moved % dated.size]
   season.series[index].dates[game] = When { ..when, day: when.day + shift }
   if not season.has_days_in_order() {
-    expect results.load(season.file()) fails words.Mistake { .. }
+    expect checking.load(season.file()) fails words.Mistake { .. }
     return
   }
 
@@ -172,10 +172,10 @@ test "a series can be named like a round, unless some team would have that title
     ways = List.filled_by(season.team_count, team => season.way_from(team))
     file = season.file()
     if ways.any(way => way.has(index) and way.any(other => season.title(other) == title)) {
-      expect results.load(file) fails words.Mistake { at, .. }
+      expect checking.load(file) fails words.Mistake { at, .. }
         and file[at..].starts_with("{name} =")
     } else {
-      _ = results.load(file)
+      _ = checking.load(file)
     }
   }
 }
@@ -205,12 +205,12 @@ test "however a file's lines end, it means the same or is refused" (
   var rewritten = ""
   for at, line in lines { rewritten.add("{line}{ends[at].text}") }
 
-  playoffs = results.load(rewritten) catch _ {
+  playoffs = checking.load(rewritten) catch _ {
     expect ends.any(end => not end.must_work)
     return
   }
 
-  expect playoffs == results.load(file)
+  expect playoffs == checking.load(file)
 }
 
 const example: [u8] = embed "../examples/playoffs.txt"
@@ -247,7 +247,7 @@ test "a damaged file is refused, or else every command can use it" (changes: Lis
   }
 
   file = characters.join("")
-  playoffs = results.load(file) catch _ { return }
+  playoffs = checking.load(file) catch _ { return }
   expect drawing.draw(playoffs).lines().size == 2 * playoffs.teams().size - 1
   _ = report.opponents(playoffs, none)
   _ = report.scheduled_games(playoffs, none)

@@ -1,8 +1,8 @@
-import ./results
+import ./checking
 
 // Returns each game as its two teams, and then the series and the side that its winner faces.
 fn schedule(text: Str) -> List<Text> {
-  playoffs = results.load(text)
+  playoffs = checking.load(text)
   games(playoffs).map(game => {
     onward: Text = game.next.map(next => "{next.series.title}, {next.against}") else "the title"
     "{game.top}{game.bottom} to {onward}"
@@ -17,7 +17,7 @@ test "each series under way has a game, whose winner goes on past any byes" {
 }
 
 test "an elimination game is one that either team, or both, can't afford to lose" {
-  playoffs = results.load("""
+  playoffs = checking.load("""
     [[[A, B] best of 3 (A), [C, D] best of 3 (D)] best of 1,
       [[E, F] best of 5 (1-1), [G, H] best of 1] best of 1] best of 1
     """)

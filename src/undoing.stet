@@ -1,14 +1,14 @@
 // Takes back the last game between two teams.
 import ./bracket { Bracket }
+import ./checking { CheckedFile }
 import ./erasing
 import ./notation { Entry, Pairing }
 import ./proofreading { comments, removes_one_win }
 import ./report { Refusal }
-import ./results
 import ./revising { GameResult, Matchup, Revision, find_matchup }
 import ./rulebook {
-  games_played, has_pairing, is_between, is_bracket_of, is_undecided_between, is_valid, is_win_for,
-  lacks_last_game,
+  games_played, has_pairing, is_between, is_bracket_of, is_undecided_between, is_valid,
+  is_valid_file, is_win_for, lacks_last_game,
 }
 import ./words { Phrase }
 
@@ -33,19 +33,21 @@ spec fn is_last_game(final: Entry, winner: Str, loser: Str, number: Int?) -> Boo
 
 pub fn undo(text: Str, played: GameResult) -> Revision {
   // A game is taken back exactly when it's the two teams' last, and the rest is valid without it.
-  claim if notation.parse(text) returns final
-      and results.play(final) returns playoffs
-      and report.two_teams_named(playoffs, played.winner, played.loser) returns (winner, loser) {
+  claim if checking.check(text) returns file
+      and report.two_teams_named(file.playoffs, played.winner, played.loser) returns (
+        winner,
+        loser,
+      ) {
     succeeds
-      == (is_last_game(final, winner, loser, played.number)
-        and is_valid(without_last_game(final, playoffs, winner, loser)))
+      == (is_last_game(file.final, winner, loser, played.number)
+        and is_valid(without_last_game(file.final, file.playoffs, winner, loser)))
   } else {
     fails
   }
 
   // These hold because every call checks them, since the parser has no proof.
   claim if succeeds {
-    notation.parse(result.text) returns after and is_valid(after)
+    notation.parse(result.text) returns after and is_valid_file(after)
   }
 
   claim if succeeds {
@@ -54,11 +56,10 @@ pub fn undo(text: Str, played: GameResult) -> Revision {
 
   claim if succeeds { comments(result.text) == comments(text) }
 
-  final = notation.parse(text)
-  playoffs = results.play(final)
-  (winner, loser) = report.two_teams_named(playoffs, played.winner, played.loser)
-  game = last_game(final, playoffs, winner, loser, played.number)
-  check_rest(text, without_last_game(final, playoffs, winner, loser), game)
+  file = checking.check(text)
+  (winner, loser) = report.two_teams_named(file.playoffs, played.winner, played.loser)
+  game = last_game(file, winner, loser, played.number)
+  check_rest(text, without_last_game(file.final, file.playoffs, winner, loser), game)
 
   updated = erasing.without_result(text, game.written, game.previous)
   if not removes_one_win(text, updated, played.winner, played.loser)
@@ -74,13 +75,12 @@ pub fn undo(text: Str, played: GameResult) -> Revision {
 }
 
 // Finds the two teams' last game, and refuses unless it's the one that was asked for.
-fn last_game(final: Entry, playoffs: Bracket, winner: Str, loser: Str, number: Int?) -> LastGame {
-  from final, playoffs
-  proved require is_bracket_of(final, playoffs)
-  claim succeeds == is_last_game(final, winner, loser, number)
+fn last_game(file: CheckedFile, winner: Str, loser: Str, number: Int?) -> LastGame {
+  from file
+  claim succeeds == is_last_game(file.final, winner, loser, number)
 
   unplayed = Refusal { message: "{winner} and {loser} haven't played each other" }
-  matchup = find_matchup(final, playoffs, winner, loser) else fail unplayed
+  matchup = find_matchup(file.final, file.playoffs, winner, loser) else fail unplayed
   listed = matchup.pairing.results
   written = listed.last() else fail unplayed
   if written.score() == (0, 0) { fail unplayed }
@@ -109,7 +109,7 @@ fn last_game(final: Entry, playoffs: Bracket, winner: Str, loser: Str, number: I
 fn check_rest(text: Str, rest: Entry, game: LastGame) {
   claim succeeds == is_valid(rest)
 
-  _ = results.play(rest) catch mistake {
+  _ = checking.play(rest) catch mistake {
     line = notation.position(text, mistake.at).line
     fail Refusal {
       message: "taking back {game.name} would leave a mistake on line {line}: {mistake.message}",

@@ -1,4 +1,8 @@
-// Checks a file by playing it in order, which turns its pairings into a bracket.
+// Checks a file, and turns it into a bracket. The first mistake ends the check, in this order:
+//
+// 1. The notation, which notation.stet parses.
+// 2. The titles, which titles.stet compares.
+// 3. Each series' dates, hosts and results, after those of the series that lead to it.
 import time { Date }
 import ./bracket {
   Bracket, DatedGame, Series, all_follow, has_distinct_titles, has_title, is_before, is_over_before,
@@ -7,33 +11,51 @@ import ./bracket {
 import ./calendar { GameDate, are_in_order }
 import ./hosting { Hosts }
 import ./notation { Entry, Pairing }
-import ./rulebook { are_allowed, games_in, is_allowed, is_bracket_of, is_valid, wins, wins_in }
+import ./rulebook {
+  are_allowed, games_in, is_allowed, is_bracket_of, is_valid, is_valid_file, wins, wins_in,
+}
 import ./score { Score, Side }
 import ./titles
 import ./words { Mistake, Phrase }
 
-pub fn load(text: Str) -> Bracket {
+// A file that has no mistakes: what it says, and the bracket that comes of it.
+pub type CheckedFile { pub readonly final: Entry, pub readonly playoffs: Bracket }
+  claim is_bracket_of(@final, @playoffs)
+
+pub fn check(text: Str) -> CheckedFile {
   // A file is accepted exactly when all that it says is allowed, and the bracket is the one
   // written.
-  claim if notation.parse(text) returns final {
-    if is_valid(final) { succeeds and is_bracket_of(final, result) } else { fails }
+  claim if notation.parse(text) returns final and is_valid_file(final) {
+    succeeds and result.final == final and is_bracket_of(final, result.playoffs)
   } else {
     fails
   }
 
   // No two series on one team's way to the championship have the same title.
-  claim if succeeds { has_distinct_titles(result) }
+  claim if succeeds { has_distinct_titles(result.playoffs) }
 
-  play(notation.parse(text))
+  final = notation.parse(text)
+  titles.check(final)
+  playoffs = play(final)
+  CheckedFile { final, playoffs }
 }
 
-// Rounds are counted back from the final, so a team that starts late doesn't renumber its series.
+// Checks a file, for a command that only needs its bracket.
+pub fn load(text: Str) -> Bracket {
+  claim if check(text) returns file { succeeds and result == file.playoffs } else { fails }
+
+  file = check(text)
+  take file.playoffs
+}
+
+// Checks the dates, hosts and results, by playing the series in order.
 pub fn play(final: Entry) -> Bracket {
   claim if is_valid(final) { succeeds and is_bracket_of(final, result) } else { fails }
   claim if succeeds {
     has_distinct_titles(result) == titles.are_distinct(final, final.rounds(), true)
   }
 
+  // Rounds are counted back from the final, so a team that starts late doesn't renumber its series.
   play_entry(final, final.rounds(), is_final: true)
 }
 
@@ -43,7 +65,7 @@ fn play_entry(entry: Entry, round: Int, is_final: Bool = false) -> Bracket {
     is_bracket_of(entry, result) and result.winner() == rulebook.winner(entry)
   }
 
-  // The bracket has the titles that the parser checked.
+  // The bracket has the titles that were checked.
   claim if succeeds {
     has_distinct_titles(result) == titles.are_distinct(entry, round, is_final) and every key: Text {
       has_title(result, key) == titles.has_title(entry, round, is_final, key)
