@@ -15,7 +15,7 @@ import ./rulebook {
   are_allowed, games_in, is_allowed, is_bracket_of, is_valid, is_valid_file, wins, wins_in,
 }
 import ./score { Score, Side }
-import ./titles
+import ./titles { Round }
 import ./words { Mistake, Phrase }
 
 // A file that has no mistakes: what it says, and the bracket that comes of it.
@@ -52,14 +52,13 @@ pub fn load(text: Str) -> Bracket {
 pub fn play(final: Entry) -> Bracket {
   claim if is_valid(final) { succeeds and is_bracket_of(final, result) } else { fails }
   claim if succeeds {
-    has_distinct_titles(result) == titles.are_distinct(final, final.rounds(), true)
+    has_distinct_titles(result) == titles.are_all_distinct(final)
   }
 
-  // Rounds are counted back from the final, so a team that starts late doesn't renumber its series.
-  play_entry(final, final.rounds(), is_final: true)
+  play_entry(final, Round.of_final(final))
 }
 
-fn play_entry(entry: Entry, round: Int, is_final: Bool = false) -> Bracket {
+fn play_entry(entry: Entry, round: Round) -> Bracket {
   claim succeeds == is_valid(entry)
   claim if succeeds {
     is_bracket_of(entry, result) and result.winner() == rulebook.winner(entry)
@@ -67,18 +66,18 @@ fn play_entry(entry: Entry, round: Int, is_final: Bool = false) -> Bracket {
 
   // The bracket has the titles that were checked.
   claim if succeeds {
-    has_distinct_titles(result) == titles.are_distinct(entry, round, is_final) and every key: Text {
-      has_title(result, key) == titles.has_title(entry, round, is_final, key)
+    has_distinct_titles(result) == titles.are_distinct(entry, round) and every key: Text {
+      has_title(result, key) == titles.has_title(entry, round, key)
     }
   }
 
   match entry {
     :team(name) => :team(name)
-    :bye(inner) => :bye(play_entry(inner, round - 1))
+    :bye(inner) => :bye(play_entry(inner, round.previous()))
     :series(pairing) => {
-      top = play_entry(pairing.top, round - 1)
-      bottom = play_entry(pairing.bottom, round - 1)
-      title = titles.of(pairing, round, is_final).text
+      top = play_entry(pairing.top, round.previous())
+      bottom = play_entry(pairing.bottom, round.previous())
+      title = titles.of(pairing, round).text
       dates = check_dates(pairing, title, top, bottom)
       hosts = check_hosts(pairing, top.winner(), bottom.winner())
       score = play_games(pairing, top.winner(), bottom.winner())

@@ -140,7 +140,7 @@ pub spec fn is_valid(entry: Entry) -> Bool {
 
 // A whole file also needs titles that tell a team's series apart.
 pub spec fn is_valid_file(final: Entry) -> Bool {
-  titles.are_distinct(final, final.rounds(), true) and is_valid(final)
+  titles.are_all_distinct(final) and is_valid(final)
 }
 
 // The bracket has the file's teams, byes, names, lengths, dates and hosts, and each score is the
