@@ -123,8 +123,6 @@ pub spec fn all_follow(dates: [GameDate?], earlier: Bracket) -> Bool {
   }
 }
 
-pub data PlayedTooEarly {}
-
 pub fn Series.new(
   take title: Text,
   take top: Bracket,
@@ -135,12 +133,8 @@ pub fn Series.new(
 ) -> Series {
   require not shares_a_team(top, bottom)
   proved require are_in_order(dates) and all_follow(dates, top) and all_follow(dates, bottom)
-  claim fails
-    == (score.top + score.bottom > 0 and not (is_settled(old top) and is_settled(old bottom)))
-
-  if score.games_played() > 0 and (top.winner() is none or bottom.winner() is none) {
-    fail PlayedTooEarly {}
-  }
+  proved require score.games_played() == 0
+    or (top.winner() is not none and bottom.winner() is not none)
 
   Series { title, top, bottom, score, dates, hosts }
 }

@@ -15,12 +15,3 @@ test "a team with a bye can play the next round at once" {
   final = best_of_3(:bye(:team("A")), best_of_3(:team("B"), :team("C"), 2, 0), 0, 2)
   expect final.winner() == "B"
 }
-
-test "a series can't start before both its teams are known" {
-  expect best_of_3(
-    :team("A"),
-    best_of_3(:team("B"), :team("C"), 1, 0),
-    1,
-    0,
-  ) fails PlayedTooEarly {}
-}

@@ -81,9 +81,7 @@ fn play_entry(entry: Entry, round: Round) -> Bracket {
       dates = check_dates(pairing, title, top, bottom)
       hosts = check_hosts(pairing, top.winner(), bottom.winner())
       score = play_games(pairing, top.winner(), bottom.winner())
-      :series(Series.new(title, top, bottom, score, dates, hosts) catch _ {
-        panic("play_games refuses that")
-      })
+      :series(Series.new(title, top, bottom, score, dates, hosts))
     }
   }
 }
