@@ -9,7 +9,7 @@ import ./drawing
 import ./notation
 import ./recording
 import ./report { Refusal }
-import ./revising { GameResult }
+import ./revising { GameResult, Revision }
 import ./undoing
 import ./words { Mistake }
 
@@ -68,12 +68,16 @@ data Answer { output: Text, note: Text? = none }
 
 type Change = add | take_back
 
+// How far a change to the file has got. A failure can only leave the file in doubt once the writing
+// has begun, so this decides between exit 2 and exit 4. The answer waits here for the save to end.
+type Progress = reading | writing(Answer)
+
 // A save that failed, perhaps after the new file had taken the old one's place.
 data MaybeSaved { cause: io.Error }
 
 // Runs that change the same file take turns, and the file is replaced whole or not at all.
 fn revise(file: cli.File, change: Change, played: GameResult) -> Answer {
-  var answer: Answer? = none
+  var progress = Progress.reading
   io.update(file.path(), contents => {
     // What's saved is what recording.record made of the file's own text, for this result.
     claim if succeeds and change is :add {
@@ -98,20 +102,26 @@ fn revise(file: cli.File, change: Change, played: GameResult) -> Answer {
       fail locate(mistake, file, text)
     }
 
-    note = revision.comment_line.map(
-      line => "{file.text()}:{line}: check that the comment on this line still fits"
-    )
-    answer = Answer { output: revision.announcement, note }
+    progress = :writing(answer_to(revision, file))
     revision.text.into_bytes()
   }) catch io.Error(cause) {
     // A save that fails has done nothing, unless its reason is `other` (see
     // io.Error.no_effect_error). Reading the file again wouldn't settle it, since another run may
     // have changed it by then.
-    if answer is not none and cause.reason is :other { fail MaybeSaved { cause } }
+    if progress is :writing(_) and cause.reason is :other { fail MaybeSaved { cause } }
     fail cause
   }
 
-  answer else panic("an update that succeeds has revised the text")
+  :writing(answer) = progress else panic("an update that succeeds has revised the text")
+  answer
+}
+
+fn answer_to(revision: Revision, file: cli.File) -> Answer {
+  note = revision.comment_line.map(
+    line => "{file.text()}:{line}: check that the comment on this line still fits"
+  )
+
+  Answer { output: revision.announcement, note }
 }
 
 fn run(command: Command) -> Answer {
