@@ -291,14 +291,13 @@ pub proof fn only_entrants_meet(bracket: Bracket, a: Str, b: Str) {
   }
 }
 
-// No team has two places in a bracket, so no series does.
-pub proof fn series_has_one_place(last: Series, series: Series) {
-  claim not comes_before(last, last) by {
-    has_a_team(last.top)
-    has_a_team(last.bottom)
-  }
-
-  claim not (has_series(last.top, series) and has_series(last.bottom, series)) by {
-    has_a_team(series.top)
+// No team has two places in a bracket, so no series does. It can't be in two of these three:
+// `last` itself, and its two sides.
+pub proof fn series_has_one_place(last: Series) {
+  claim every other: Series {
+    Int(last == other) + Int(has_series(last.top, other)) + Int(has_series(last.bottom, other)) <= 1
+  } by {
+    has_a_team(other.top)
+    has_a_team(other.bottom)
   }
 }

@@ -63,7 +63,7 @@ pub fn opponents(playoffs: Bracket, typed: Str?) -> Text {
 }
 
 fn road_ahead(playoffs: Bracket, team: Str) -> Text {
-  road = meetings.road(playoffs, team) else return "{how_it_ended(playoffs, [team])}.\n"
+  road = meetings.road(playoffs, team) else return team_is_out(playoffs, team)
   if road.is_empty() { return "{team} are the champions.\n" }
 
   var text = "{team}\n"
@@ -73,6 +73,8 @@ fn road_ahead(playoffs: Bracket, team: Str) -> Text {
 
   text
 }
+
+fn team_is_out(playoffs: Bracket, team: Str) -> Text { "{how_it_ended(playoffs, [team])}.\n" }
 
 pub fn meeting(playoffs: Bracket, first: Str, second: Str) -> Text {
   (a, b) = two_teams_named(playoffs, first, second)
@@ -90,7 +92,7 @@ pub fn meeting(playoffs: Bracket, first: Str, second: Str) -> Text {
 pub fn scheduled_games(playoffs: Bracket, typed: Str?) -> Text {
   team = typed.map(name => team_named(playoffs, name))
   if team is some(name) and meetings.defeat(playoffs, name) is not none {
-    return road_ahead(playoffs, name)
+    return team_is_out(playoffs, name)
   }
 
   games = team.map(name => schedule.fixtures_of(playoffs, name)) else schedule.fixtures(playoffs)

@@ -127,16 +127,7 @@ fn down_the_bracket(playoffs: Bracket) -> List<Fixture> {
     :team(_) => []
     :bye(inner) => down_the_bracket(inner)
     :series(series) => {
-      // A series can't get its games from two of these three places.
-      prove every other: Series {
-        Int(series == other)
-            + Int(has_series(series.top, other))
-            + Int(has_series(series.bottom, other))
-          <= 1
-      } by {
-        bracket.series_has_one_place(series, other)
-      }
-
+      proof bracket.series_has_one_place(series)
       if series.score.winner() is not none { return [] }
       down_the_bracket(series.top) + games_left(series) + down_the_bracket(series.bottom)
     }

@@ -12,19 +12,7 @@ pub fn Game.team(self, side: Side) -> Str {
   if side is :top { @top } else { @bottom }
 }
 
-pub fn Game.has_team(self, team: Str) -> Bool { team == @top or team == @bottom }
-
 pub fn Game.date(self) -> GameDate? { @series.date(@series.score.next_game()) }
-
-pub spec fn open_series_count(playoffs: Bracket) -> Int {
-  match playoffs {
-    :team(_) => 0
-    :bye(inner) => open_series_count(inner)
-    :series(series) => open_series_count(series.top)
-      + open_series_count(series.bottom)
-      + Int(is_settled(series.top) and is_settled(series.bottom) and not is_settled(playoffs))
-  }
-}
 
 // Both its teams are known, and neither has won it.
 pub spec fn is_under_way(series: Series) -> Bool {
@@ -54,8 +42,6 @@ pub spec fn leads_on(playoffs: Bracket, game: Game) -> Bool {
 
 // Returns the games from top to bottom. `next` is where the winner of `playoffs` goes, if anywhere.
 pub fn games(playoffs: Bracket, next: NextSeries? = none) -> List<Game> {
-  claim result.size == open_series_count(playoffs)
-
   // Each series that's under way has one game, and no other series has any.
   claim every series: Series {
     result.count(game => game.series == series)
@@ -96,16 +82,7 @@ pub fn games(playoffs: Bracket, next: NextSeries? = none) -> List<Game> {
     :team(_) => []
     :bye(inner) => games(inner, next)
     :series(series) => {
-      // A series can't get a game from two of these three places.
-      prove every other: Series {
-        Int(series == other)
-            + Int(has_series(series.top, other))
-            + Int(has_series(series.bottom, other))
-          <= 1
-      } by {
-        bracket.series_has_one_place(series, other)
-      }
-
+      proof bracket.series_has_one_place(series)
       earlier = games(series.top, NextSeries { series, against: :bottom })
         + games(series.bottom, NextSeries { series, against: :top })
       (some(top), some(bottom)) = (series.top.winner(), series.bottom.winner()) else return earlier
@@ -134,12 +111,6 @@ pub fn Game.at_risk(self) -> List<Str> {
   teams
 }
 
-pub fn Game.is_elimination(self) -> Bool {
-  claim result == (can_clinch(@series, :top) or can_clinch(@series, :bottom))
-
-  @series.score.faces_elimination(:top) or @series.score.faces_elimination(:bottom)
-}
-
 pub fn elimination_games(playoffs: Bracket) -> List<Game> {
   from playoffs
   claim every series: Series {
@@ -153,7 +124,7 @@ pub fn elimination_games(playoffs: Bracket) -> List<Game> {
   // Each is one of tonight's games, with the same teams and the same series to go on to.
   claim every game in result { games(playoffs).has(game) }
 
-  games(playoffs).filter(game => game.is_elimination())
+  games(playoffs).filter(game => not game.at_risk().is_empty())
 }
 
 // Nobody goes out without a warning, and nobody is warned who would still be in. `after` is the
