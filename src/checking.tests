@@ -1,10 +1,4 @@
-import scan
-
-// Returns the mistake as "column: message".
-fn mistake_in(text: Str) -> Text {
-  _ = load(text) catch e { return "{scan.position(text, e.at).column}: {e.message}" }
-  "no mistake"
-}
+import ./helpers { mistake_in }
 
 test "winners advance, by games or by a series score" {
   expect load("[A, B] best of 5 (A, b, A)").winner() is none

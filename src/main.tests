@@ -3,8 +3,7 @@ import server/scenarios {
   CommandResult, check_all_or_nothing, check_concurrent, main_host, read_file, run_command,
   write_file,
 }
-
-const example: [u8] = embed "../examples/playoffs.txt"
+import ./helpers { dated_example, example }
 
 // Runs a test's commands on a machine that has the example in a file named p.
 fn with_example(scene: fn()) {
@@ -385,12 +384,10 @@ test "a save that's known not to have been made exits with 2" with scenarios {
   })
 }
 
-const dated: [u8] = embed "../examples/dated.txt"
-
 test "schedule lists the dated games in order, and then the next games with no date"
     with scenarios {
   with_example(() => {
-    write_file("p", dated)
+    write_file("p", dated_example)
     expect run_command("schedule p") == CommandResult {
       stdout: """
         Sun 2027-04-25 13:00, Round 1, game 1: Thunder v Suns, hosted by Suns
@@ -413,14 +410,15 @@ test "schedule lists the dated games in order, and then the next games with no d
 
 test "a team's schedule has it alone on its side, and follows the results" with scenarios {
   with_example(() => {
-    write_file("p", dated)
+    write_file("p", dated_example)
     expect run_command("record p Knicks Heat --game 4").stdout == """
       Recorded: Knicks beat Heat in game 4 (Round 1).
       Knicks take the series 3-1, and Heat are out.
       Knicks go on to play Celtics (East).
 
       """
-    expect scenarios.read_file_bytes("p") == dated.replace("(1-1, Knicks)", "(1-1, Knicks, Knicks)")
+    expect scenarios.read_file_bytes("p")
+      == dated_example.replace("(1-1, Knicks)", "(1-1, Knicks, Knicks)")
     expect run_command("schedule p knicks").stdout == """
       Thu 2027-04-29, East, game 1: Celtics v Knicks, hosted by Celtics
       Sat 2027-05-01, East, game 2: Celtics v Knicks, hosted by Knicks
@@ -439,7 +437,7 @@ test "a team's schedule has it alone on its side, and follows the results" with 
 
 test "tonight can preview one day, and lists what's awaiting results or dates" with scenarios {
   with_example(() => {
-    write_file("p", dated)
+    write_file("p", dated_example)
     matinee = """
       Round 1, best of 3: Thunder v Suns, game 1.
         Date: Sun 2027-04-25 13:00.
@@ -688,6 +686,7 @@ test "a result that shares its line with a comment gets a note" with scenarios {
   })
 }
 
+// What comes between two parts of a series. Each comment has its own number.
 type Gap = space | line | windows | comment
 
 test "there's a note exactly when the result has a comment on its line, and it finds that comment" (

@@ -1,3 +1,5 @@
+import ./helpers { mistake_in }
+
 fn Entry.outline(self) -> Text {
   match self {
     :team(name) => name
@@ -8,12 +10,6 @@ fn Entry.outline(self) -> Text {
       "{pairing.name?.text else ""}<{sides}>{pairing.length}:{results}"
     }
   }
-}
-
-// Returns the mistake as "column: message".
-fn mistake_in(text: Str) -> Text {
-  _ = parse(text) catch e { return "{scan.position(text, e.at).column}: {e.message}" }
-  "no mistake"
 }
 
 test "series nest, or are named by later ones" {

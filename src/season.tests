@@ -4,6 +4,7 @@ import ./almanac { When }
 import ./answers { Answers }
 import ./checking
 import ./drawing
+import ./helpers { dated_example, example }
 import ./model { Model, Plan, Position, names }
 import ./picture
 import ./recording
@@ -212,9 +213,6 @@ test "however a file's lines end, it means the same or is refused" (
 
   expect playoffs == checking.load(file)
 }
-
-const example: [u8] = embed "../examples/playoffs.txt"
-const dated_example: [u8] = embed "../examples/dated.txt"
 
 table Damage | text: Str {
   nothing    | ""

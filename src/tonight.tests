@@ -1,7 +1,7 @@
 import ./checking
 
 // Returns each game as its two teams, and then the series and the side that its winner faces.
-fn schedule(text: Str) -> List<Text> {
+fn games_in(text: Str) -> List<Text> {
   playoffs = checking.load(text)
   games(playoffs).map(game => {
     onward: Text = game.next.map(next => "{next.series.title}, {next.against}") else "the title"
@@ -10,10 +10,10 @@ fn schedule(text: Str) -> List<Text> {
 }
 
 test "each series under way has a game, whose winner goes on past any byes" {
-  expect schedule("[[[[A, B] best of 1, bye], C] best of 1, [D, E] best of 3 (D)] best of 1")
+  expect games_in("[[[[A, B] best of 1, bye], C] best of 1, [D, E] best of 3 (D)] best of 1")
     == ["AB to Round 3, bottom", "DE to Final, top"]
-  expect schedule("[[[A, B] best of 1 (B), C] best of 1, bye]") == ["BC to the title"]
-  expect schedule("[A, B] best of 1 (A)").is_empty()
+  expect games_in("[[[A, B] best of 1 (B), C] best of 1, bye]") == ["BC to the title"]
+  expect games_in("[A, B] best of 1 (A)").is_empty()
 }
 
 test "an elimination game is one that either team, or both, can't afford to lose" {

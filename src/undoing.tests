@@ -1,13 +1,7 @@
+import ./helpers { refusal }
+
 fn undone(text: Str, winner: Str, loser: Str) -> Revision {
   undo(text, GameResult { winner, loser })
-}
-
-fn refusal(text: Str, winner: Str, loser: Str, number: Int? = none) -> Text {
-  _ = undo(text, GameResult { winner, loser, number }) catch Refusal(refused) {
-    return refused.message
-  }
-
-  "not refused"
 }
 
 test "the last game goes, and the series stands as it did before" {
@@ -26,27 +20,28 @@ test "the last game goes, and the series stands as it did before" {
 test "teams that haven't met, or have yet to start, have no game to take back" {
   final = each("", "()", "(0-0)")
   (a, b) = each(("A", "C"), ("B", "C"), ("C", "B"))
-  expect refusal("[[A, B] best of 1 (A), C] best of 3 {final}", a, b)
+  expect refusal(undo, "[[A, B] best of 1 (A), C] best of 3 {final}", a, b)
     == "{a} and {b} haven't played each other"
 
   // The final is where B would have met C, and C's win there isn't over B.
-  expect refusal("[[A, B] best of 1 (A), C] best of 3 (C)", "C", "B")
+  expect refusal(undo, "[[A, B] best of 1 (A), C] best of 3 (C)", "C", "B")
     == "C and B haven't played each other"
 }
 
 test "only the last game can be taken back, by its winner's name and its number" {
   text = "[A, B] best of 7 (1-0, A, B)"
-  expect refusal(text, "A", "B") == "B won the last game against A, which is game 3 (Final)"
-  expect refusal(text, "B", "A", 3) == "not refused"
+  expect refusal(undo, text, "A", "B") == "B won the last game against A, which is game 3 (Final)"
+  expect refusal(undo, text, "B", "A", 3) == "not refused"
 
   number = each(-1, 0, 2, 4)
-  expect refusal(text, "B", "A", number) == "the last game of B v A is game 3, not game {number}"
+  expect refusal(undo, text, "B", "A", number)
+    == "the last game of B v A is game 3, not game {number}"
 }
 
 test "an opening score isn't a game, even if a team is named like it" {
-  expect refusal("[A, B] best of 3 (2-0)", "A", "B")
+  expect refusal(undo, "[A, B] best of 3 (2-0)", "A", "B")
     == "game 2 (Final) is only in the opening score 2-0, which doesn't say who won it"
-  expect refusal(`[A, "0-1"] best of 3 (0-1)`, "0-1", "A")
+  expect refusal(undo, `[A, "0-1"] best of 3 (0-1)`, "0-1", "A")
     == "game 1 (Final) is only in the opening score 0-1, which doesn't say who won it"
   expect undone(`[A, "0-1"] best of 3 (0-1, "0-1")`, "0-1", "A").text
     == `[A, "0-1"] best of 3 (0-1)`
@@ -62,7 +57,7 @@ test "a series isn't reopened if a later one depends on its being over" {
     ("on (2027-09-24)", "this has to be a later day than game 3 (S), which is on 2027-09-24"),
   )
 
-  expect refusal("{sweep}\n{pair} best of 3 {details}", "A", "B")
+  expect refusal(undo, "{sweep}\n{pair} best of 3 {details}", "A", "B")
     == "taking back game 2 (S) would leave a mistake on line 2: {why}"
 }
 
