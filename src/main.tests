@@ -5,16 +5,16 @@ import server/scenarios {
 }
 import ./helpers { dated_example, example }
 
-// Runs a test's commands on a machine that has the example in a file named p.
-fn with_example(scene: fn()) {
+// Runs a test's commands on a machine that has this text in a file named p.
+fn with_file(contents: [u8], scene: fn()) {
   scenarios.run(main, autostart: false, () => {
-    write_file("p", example)
+    write_file("p", contents)
     scene()
   })
 }
 
 test "check sums up a valid file" with scenarios {
-  with_example(() => {
+  with_file(example, () => {
     expect run_command("check p").stdout
       == "The results are valid. 1 of 5 series decided. 5 of 6 teams are still in.\n"
     write_file("p", "[A, B] best of 1 (B)")
@@ -24,16 +24,14 @@ test "check sums up a valid file" with scenarios {
 }
 
 test "a mistake in the file is located, and exits with 1" with scenarios {
-  with_example(() => {
-    write_file("p", "[A, B] best of 1 (\n  B\n  A\n)")
+  with_file("[A, B] best of 1 (\n  B\n  A\n)", () => {
     expect run_command("check p")
       == CommandResult { exit_code: 1, stderr: "p:3:3: the series is already over: B won it 1-0\n" }
   })
 }
 
 test "a byte-order mark doesn't count as a column" with scenarios {
-  with_example(() => {
-    write_file("p", "\u{feff}[A, B] best of 3 (C)")
+  with_file("\u{feff}[A, B] best of 3 (C)", () => {
     expect run_command(each("check p", "record p A B", "undo p A B")).stderr
       == "p:1:19: this series is between A and B, so C can't win a game\n"
   })
@@ -45,8 +43,7 @@ test "any piece of the example reads the same when it's saved as Windows would" 
 ) with scenarios {
   piece = example[Int(from) % example.size..].first_items(Int(size))
   command = each("check p", "record p Celtics Knicks", "undo p Celtics Knicks")
-  with_example(() => {
-    write_file("p", piece)
+  with_file(piece, () => {
     plain = run_command(command)
     write_file("p", concat(["\u{feff}", piece.replace("\n", "\r\n")]))
     expect run_command(command) == plain
@@ -54,9 +51,8 @@ test "any piece of the example reads the same when it's saved as Windows would" 
 }
 
 test "a comment that would hide the lines after it is a mistake" with scenarios {
-  with_example(() => {
-    message = "a comment has to end with LF or CR LF, and this is another kind of line break\n"
-    write_file("p", "East = [A, B] best of 3 (A, A) # swept\rFinal = [East, C] best of 3\r")
+  message = "a comment has to end with LF or CR LF, and this is another kind of line break\n"
+  with_file("East = [A, B] best of 3 (A, A) # swept\rFinal = [East, C] best of 3\r", () => {
     expect run_command("check p") == CommandResult { exit_code: 1, stderr: "p:1:39: {message}" }
 
     pasted = "[A, B] best of 3 (\nA # overtime\u{2028}A\n)\n"
@@ -77,8 +73,7 @@ test "a result that's written with its seed, and no quotes, is a mistake" with s
     ("record p Knicks Heat", "[Knicks, Heat] best of 5 (Knicks, #10 Heat\n)\n", "1:35"),
   )
 
-  with_example(() => {
-    write_file("p", text)
+  with_file(text, () => {
     expect run_command(command) == CommandResult {
       exit_code: 1,
       stderr: "p:{place}: this could be a result or a comment: "
@@ -100,8 +95,7 @@ test "other comments can begin with a number" with scenarios {
 
     """
 
-  with_example(() => {
-    write_file("p", text)
+  with_file(text, () => {
     expect run_command("opponents p Hawks")
       == CommandResult { stdout: "Hawks\n  Round 1: Celtics\n  Final: Knicks or Heat\n" }
   })
@@ -109,11 +103,8 @@ test "other comments can begin with a number" with scenarios {
 
 test "a series can't have the title of an unnamed one before or after it" with scenarios {
   advice = "so rename this series or name the other\n"
-  with_example(() => {
-    write_file(
-      "p",
-      "Round 1 = [[Hawks, Bulls] best of 1, Celtics] best of 7\n[Round 1, Knicks] best of 7\n",
-    )
+  text = "Round 1 = [[Hawks, Bulls] best of 1, Celtics] best of 7\n[Round 1, Knicks] best of 7\n"
+  with_file(text, () => {
     expect run_command("opponents p Hawks") == CommandResult {
       exit_code: 1,
       stderr: "p:1:1: Round 1 is the title of an unnamed series that leads to this one, {advice}",
@@ -132,11 +123,8 @@ test "a series can't have the title of an unnamed one before or after it" with s
 }
 
 test "a series that's named like a length can follow a bye" with scenarios {
-  with_example(() => {
-    write_file(
-      "p",
-      "Top = [Celtics, bye]\nBest of 3 = [Knicks, Heat] best of 3\n[Top, Best of 3] best of 7\n",
-    )
+  text = "Top = [Celtics, bye]\nBest of 3 = [Knicks, Heat] best of 3\n[Top, Best of 3] best of 7\n"
+  with_file(text, () => {
     expect run_command("check p") == CommandResult {
       stdout: "The results are valid. 0 of 2 series decided. 3 of 3 teams are still in.\n",
     }
@@ -144,7 +132,7 @@ test "a series that's named like a length can follow a bye" with scenarios {
 }
 
 test "a file that can't be read, or a wrong command line, exits with 2" with scenarios {
-  with_example(() => {
+  with_file(example, () => {
     expect run_command("check x")
       == CommandResult { exit_code: 2, stderr: "bracket: \"x\": no such file or folder\n" }
     write_file("p", [0xff])
@@ -154,7 +142,7 @@ test "a file that can't be read, or a wrong command line, exits with 2" with sce
 }
 
 test "opponents lists a team's road, or says how it ended" with scenarios {
-  with_example(() => {
+  with_file(example, () => {
     expect run_command("opponents p celtics").stdout
       == "Celtics\n  East: Knicks\n  Finals: Thunder, Nuggets or Trail Blazers\n"
     expect run_command("opponents p Heat").stdout
@@ -170,7 +158,7 @@ test "opponents lists a team's road, or says how it ended" with scenarios {
 }
 
 test "meet names the one series where two teams could play" with scenarios {
-  with_example(() => {
+  with_file(example, () => {
     expect run_command("meet p 'trail blazers' Thunder").stdout
       == "Trail Blazers and Thunder could meet in one series: West, best of 7.\n"
     expect run_command("meet p Knicks Celtics").stdout
@@ -183,7 +171,7 @@ test "meet names the one series where two teams could play" with scenarios {
 }
 
 test "tonight says what each next game decides" with scenarios {
-  with_example(() => {
+  with_file(example, () => {
     expect run_command("tonight p").stdout == """
       East, best of 7: Celtics v Knicks, game 5. Celtics lead 3-1.
         Elimination game for Knicks.
@@ -203,8 +191,7 @@ test "tonight says what each next game decides" with scenarios {
 }
 
 test "tonight can list just the elimination games, up to the title" with scenarios {
-  with_example(() => {
-    write_file("p", "[A, B] best of 3")
+  with_file("[A, B] best of 3", () => {
     expect run_command("tonight p").stdout
       == "Final, best of 3: A v B, game 1.\n  If A win: A lead 1-0.\n  If B win: B lead 1-0.\n"
     expect run_command("tonight p --elimination").stdout == "There are no elimination games.\n"
@@ -225,21 +212,20 @@ test "tonight can list just the elimination games, up to the title" with scenari
 }
 
 test "tonight gives a game's date and its host, each if it's known" with scenarios {
-  with_example(() => {
-    (details, lines) = each(
-      ("on (2027-05-09 19:30) home (B, 3)", "  Date: Sun 2027-05-09 19:30.\n  Hosted by B.\n"),
-      ("on (2027-05-09)", "  Date: Sun 2027-05-09.\n"),
-      ("on (?, 2027-05-09) home (A, 1-2)", "  Hosted by A.\n"),
-    )
+  (details, lines) = each(
+    ("on (2027-05-09 19:30) home (B, 3)", "  Date: Sun 2027-05-09 19:30.\n  Hosted by B.\n"),
+    ("on (2027-05-09)", "  Date: Sun 2027-05-09.\n"),
+    ("on (?, 2027-05-09) home (A, 1-2)", "  Hosted by A.\n"),
+  )
 
-    write_file("p", "[A, B] best of 3 {details}")
+  with_file("[A, B] best of 3 {details}", () => {
     expect run_command("tonight p").stdout
       == "Final, best of 3: A v B, game 1.\n{lines}  If A win: A lead 1-0.\n  If B win: B lead 1-0.\n"
   })
 }
 
 test "draw shows the example's bracket" with scenarios {
-  with_example(() => {
+  with_file(example, () => {
     expect run_command("draw p").stdout == """
       Celtics ────── bye ── Celtics ─ 3 ┐
                         East, best of 7 ├─ ? ─┐
@@ -258,7 +244,7 @@ test "draw shows the example's bracket" with scenarios {
 }
 
 test "record adds the result to the file, and says what it decided" with scenarios {
-  with_example(() => {
+  with_file(example, () => {
     before = read_file("p") else panic("the example is there")
     expect run_command("record p celtics knicks --game 5").stdout == """
       Recorded: Celtics beat Knicks in game 5 (East).
@@ -271,7 +257,7 @@ test "record adds the result to the file, and says what it decided" with scenari
 }
 
 test "a result that's refused leaves the file alone" with scenarios {
-  with_example(() => {
+  with_file(example, () => {
     before = read_file("p")
     expect run_command("record p Heat Knicks") == CommandResult {
       exit_code: 1,
@@ -309,18 +295,17 @@ test "two researchers at once act as if one went after the other" (
   first: Concurrent,
   second: Concurrent,
 ) with scenarios {
-  with_example(() => check_concurrent(first.arguments, second.arguments))
+  with_file(example, () => check_concurrent(first.arguments, second.arguments))
 }
 
 test "after a crash or a disk fault, the file has the whole result or none of it" with scenarios {
   command = each("record p Knicks Celtics", "undo p Celtics Knicks")
-  with_example(() => check_all_or_nothing(command))
+  with_file(example, () => check_all_or_nothing(command))
 }
 
 test "a save that fails at its very end exits with 4, and says to look" with scenarios {
   (command, results) = each(("record", "(2-1, Knicks, Knicks)"), ("undo", "(2-1)"))
-  with_example(() => {
-    write_file("p", "[Knicks, Heat] best of 7 (2-1, Knicks)")
+  with_file("[Knicks, Heat] best of 7 (2-1, Knicks)", () => {
     main_host().edit_disk(disk => { disk.syncs_before_failure = 1 })
     expect run_command("{command} p Knicks Heat") == CommandResult {
       exit_code: 4,
@@ -338,20 +323,21 @@ fn expect_truthful_exit(attempt: fn(Str) -> CommandResult) {
   (command, after) =
     each(("record p A B", "[A, B] best of 7 (B, A, A)"), ("undo p A B", "[A, B] best of 7 (B)"))
 
-  write_file("p", before)
-  exit_code = attempt(command).exit_code
-  if read_file("p") == before {
-    expect exit_code is 2 | 4
-  } else {
-    expect read_file("p") == after and exit_code is 0 | 3 | 4
-  }
+  with_file(before, () => {
+    exit_code = attempt(command).exit_code
+    if read_file("p") == before {
+      expect exit_code is 2 | 4
+    } else {
+      expect read_file("p") == after and exit_code is 0 | 3 | 4
+    }
+  })
 }
 
 test "whichever call to the disk fails, the exit code is true of the file" with scenarios {
   most_calls = 60
   good_calls = each(0..=most_calls)
   later_faults = List.filled(each(0, most_calls), 0)  // The disk recovers, or stays broken.
-  with_example(() => expect_truthful_exit(command => {
+  expect_truthful_exit(command => {
     main_host().edit_disk(disk => { disk.failing_calls = [good_calls] + later_faults })
     outcome = run_command(command)
     unused = main_host().edit_disk(disk => replace(edit disk.failing_calls, []))
@@ -359,19 +345,19 @@ test "whichever call to the disk fails, the exit code is true of the file" with 
     // The last fault comes too late, so no call was left out.
     if good_calls == most_calls { expect unused.size > later_faults.size }
     outcome
-  }))
+  })
 }
 
 test "if the disk fills, fails or stalls, the exit code is true of the file" with scenarios {
   // A run that's killed has no exit code of its own.
-  with_example(() => expect_truthful_exit(command => {
+  expect_truthful_exit(command => {
     simulate(except: [:crash, :power_loss], () => run_command(command))
-  }))
+  })
 }
 
 test "a save that's known not to have been made exits with 2" with scenarios {
   command = each("record p Celtics Knicks", "undo p Celtics Knicks")
-  with_example(() => {
+  with_file(example, () => {
     main_host().edit_disk(disk => { disk.free_bytes = 0 })
     expect run_command(command)
       == CommandResult { exit_code: 2, stderr: "bracket: \"p\": the disk is full\n" }
@@ -386,8 +372,7 @@ test "a save that's known not to have been made exits with 2" with scenarios {
 
 test "schedule lists the dated games in order, and then the next games with no date"
     with scenarios {
-  with_example(() => {
-    write_file("p", dated_example)
+  with_file(dated_example, () => {
     expect run_command("schedule p") == CommandResult {
       stdout: """
         Sun 2027-04-25 13:00, Round 1, game 1: Thunder v Suns, hosted by Suns
@@ -409,8 +394,7 @@ test "schedule lists the dated games in order, and then the next games with no d
 }
 
 test "a team's schedule has it alone on its side, and follows the results" with scenarios {
-  with_example(() => {
-    write_file("p", dated_example)
+  with_file(dated_example, () => {
     expect run_command("record p Knicks Heat --game 4").stdout == """
       Recorded: Knicks beat Heat in game 4 (Round 1).
       Knicks take the series 3-1, and Heat are out.
@@ -436,8 +420,7 @@ test "a team's schedule has it alone on its side, and follows the results" with 
 }
 
 test "tonight can preview one day, and lists what's awaiting results or dates" with scenarios {
-  with_example(() => {
-    write_file("p", dated_example)
+  with_file(dated_example, () => {
     matinee = """
       Round 1, best of 3: Thunder v Suns, game 1.
         Date: Sun 2027-04-25 13:00.
@@ -465,17 +448,15 @@ test "tonight can preview one day, and lists what's awaiting results or dates" w
 }
 
 test "a game isn't previewed while an earlier result is missing" with scenarios {
-  with_example(() => {
-    write_file(
-      "p",
-      """
-        Semi = [Aces, Storm] best of 3 on (2027-09-19, 2027-09-21, 2027-09-24) (Aces, Aces)
-        [Semi, Lynx] best of 3
-          on (2027-09-23, 2027-09-25 15:00, 2027-09-27)
-          home (Lynx, 1-1-1)  # the better record
+  text = """
+    Semi = [Aces, Storm] best of 3 on (2027-09-19, 2027-09-21, 2027-09-24) (Aces, Aces)
+    [Semi, Lynx] best of 3
+      on (2027-09-23, 2027-09-25 15:00, 2027-09-27)
+      home (Lynx, 1-1-1)  # the better record
 
-        """,
-    )
+    """
+
+  with_file(text, () => {
     expect run_command("record p Aces Lynx").stdout
       == "Recorded: Aces beat Lynx in game 1 (Final).\nAces lead 1-0.\n"
     expect run_command("tonight p --date 2027-09-27 --elimination").stdout == """
@@ -494,8 +475,7 @@ test "a day with nothing left says so" with scenarios {
     ("(A, A)", "--elimination", "No games are left. A are the champions."),
   )
 
-  with_example(() => {
-    write_file("p", "[A, B] best of 3 on (2027-04-18, 2027-04-20) {results}")
+  with_file("[A, B] best of 3 on (2027-04-18, 2027-04-20) {results}", () => {
     expect run_command("tonight p --date 2027-04-18 {flag}")
       == CommandResult { stdout: "{message}\n" }
   })
@@ -512,7 +492,7 @@ test "a bad --date exits with 2" with scenarios {
     "''",
     "",
   )
-  with_example(() => {
+  with_file(example, () => {
     expect run_command("tonight p --date {date}") is CommandResult { exit_code: 2, stdout: "", .. }
   })
 }
@@ -528,15 +508,13 @@ test "every command refuses a wrong date or host" with scenarios {
     "record p Aces Storm",
     "undo p Aces Storm",
   )
-  with_example(() => {
-    write_file(
-      "p",
-      """
-        Play-in = [Aces, Storm] best of 3 on (2027-09-19, 2027-09-21, 2027-09-24) (Aces)
-        Semi = [[Play-in, bye], Sky] best of 1
-        [Semi, Lynx] best of 3 on (2027-09-24 22:00, 2027-09-26)
-        """,
-    )
+  text = """
+    Play-in = [Aces, Storm] best of 3 on (2027-09-19, 2027-09-21, 2027-09-24) (Aces)
+    Semi = [[Play-in, bye], Sky] best of 1
+    [Semi, Lynx] best of 3 on (2027-09-24 22:00, 2027-09-26)
+    """
+
+  with_file(text, () => {
     expect run_command(command) == CommandResult {
       exit_code: 1,
       stderr: "p:3:28: this has to be a later day than game 3 (Play-in), which is on 2027-09-24\n",
@@ -567,8 +545,7 @@ test "undo reopens a series once, and keeps the comment beside the result" with 
 
     """
 
-  with_example(() => {
-    write_file("p", before)
+  with_file(before, () => {
     expect run_command("undo p Knicks Heat --game 4") == CommandResult {
       stdout: "Undone: Knicks beat Heat in game 4 (Semi).\nKnicks lead 2-1.\nHeat are back in.\n",
       stderr: "p:7: check that the comment on this line still fits\n",
@@ -603,8 +580,7 @@ test "undo needs the last game's winner, and a refusal leaves the file alone" wi
     ("Lynx lynx", "Lynx can't play themselves"),
   )
 
-  with_example(() => {
-    write_file("p", before)
+  with_file(before, () => {
     expect run_command("undo p {teams}")
       == CommandResult { exit_code: 1, stderr: "bracket: {why}\n" }
     expect read_file("p") == before
@@ -618,8 +594,7 @@ test "undo needs the last game's winner, and a refusal leaves the file alone" wi
 }
 
 test "a title that went the wrong way can be taken back and recorded again" with scenarios {
-  with_example(() => {
-    write_file("p", "[Aces, Lynx] best of 1 (Aces)  # one game for the title\n")
+  with_file("[Aces, Lynx] best of 1 (Aces)  # one game for the title\n", () => {
     expect run_command("undo p Aces Lynx").stdout == """
       Undone: Aces beat Lynx in game 1 (Final).
       No games have been played.
@@ -637,7 +612,7 @@ test "a title that went the wrong way can be taken back and recorded again" with
 }
 
 test "a series can be reopened once the next round's results are taken back" with scenarios {
-  with_example(() => {
+  with_file(example, () => {
     before = read_file("p")
     expect run_command("undo p Knicks Heat") == CommandResult {
       exit_code: 1,
@@ -655,7 +630,7 @@ test "a series can be reopened once the next round's results are taken back" wit
 }
 
 test "undo exits with 2 for a file that can't be read, or a wrong command line" with scenarios {
-  with_example(() => {
+  with_file(example, () => {
     expect run_command("undo x A B").exit_code == 2 and read_file("x") is none
     expect run_command(each("undo p Celtics", "undo p Celtics Knicks --game x")).exit_code == 2
 
@@ -666,8 +641,7 @@ test "undo exits with 2 for a file that can't be read, or a wrong command line" 
 }
 
 test "a result that shares its line with a comment gets a note" with scenarios {
-  with_example(() => {
-    write_file("p", "[Knicks, Heat] best of 5 (\n  Knicks, Heat  # overtime\n)\n")
+  with_file("[Knicks, Heat] best of 5 (\n  Knicks, Heat  # overtime\n)\n", () => {
     expect run_command("undo p Heat Knicks") == CommandResult {
       stdout: "Undone: Heat beat Knicks in game 2 (Final).\nKnicks lead 1-0.\n",
       stderr: "p:2: check that the comment on this line still fits\n",
@@ -713,8 +687,7 @@ test "there's a note exactly when the result has a comment on its line, and it f
     )
   }
 
-  with_example(() => {
-    write_file("p", text)
+  with_file(text, () => {
     outcome = run_command("{if is_undo { "undo" } else { "record" }} p '#8 B' '#1 A'")
     expect outcome.exit_code == 0
 
@@ -737,8 +710,7 @@ const midway = """
   """
 
 test "draw shows a series that starts a round late" with scenarios {
-  with_example(() => {
-    write_file("p", midway)
+  with_file(midway, () => {
     expect run_command("draw p") == CommandResult {
       stdout: """
         Celtics ────── bye ── Celtics ─ 1 ┐
@@ -757,8 +729,7 @@ test "draw shows a series that starts a round late" with scenarios {
 }
 
 test "opponents lists every survivor's road, down the bracket" with scenarios {
-  with_example(() => {
-    write_file("p", midway)
+  with_file(midway, () => {
     expect run_command("opponents p") == CommandResult {
       stdout: """
         Celtics
@@ -783,16 +754,14 @@ test "opponents lists every survivor's road, down the bracket" with scenarios {
 }
 
 test "meet names the teams in the order that they were given" with scenarios {
-  with_example(() => {
-    write_file("p", midway)
+  with_file(midway, () => {
     expect run_command("meet p lakers Knicks")
       == CommandResult { stdout: "Lakers and Knicks could meet in one series: Final, best of 7.\n" }
   })
 }
 
 test "tonight --elimination leaves out a game that puts nobody at risk" with scenarios {
-  with_example(() => {
-    write_file("p", midway)
+  with_file(midway, () => {
     expect run_command("tonight p --elimination") == CommandResult {
       stdout: """
         East, best of 5: Celtics v Knicks, game 4. Knicks lead 2-1.
@@ -807,16 +776,14 @@ test "tonight --elimination leaves out a game that puts nobody at risk" with sce
 }
 
 test "an eliminated team's schedule says how it went out" with scenarios {
-  with_example(() => {
-    write_file("p", midway)
+  with_file(midway, () => {
     expect run_command("schedule p Heat")
       == CommandResult { stdout: "Heat are out: they lost 2-1 to Knicks (Round 1).\n" }
   })
 }
 
 test "a mistake is located past CR LF line endings and a comment" with scenarios {
-  with_example(() => {
-    write_file("p", "[Aces, Lynx] best of 3 (\r\n  Aces\r\n  Aces  # the title\r\n  Lynx\r\n)\r\n")
+  with_file("[Aces, Lynx] best of 3 (\r\n  Aces\r\n  Aces  # the title\r\n  Lynx\r\n)\r\n", () => {
     expect run_command("check p") == CommandResult {
       exit_code: 1,
       stderr: "p:4:3: the series is already over: Aces won it 2-0\n",
@@ -825,11 +792,9 @@ test "a mistake is located past CR LF line endings and a comment" with scenarios
 }
 
 test "a wrong title is reported before a wrong result that's above it" with scenarios {
-  with_example(() => {
-    write_file(
-      "p",
-      "Semi = [Aces, Storm] best of 1 (Sky)\nFinal = [Semi, Sky] best of 1\n[Final, Lynx] best of 1\n",
-    )
+  text =
+    "Semi = [Aces, Storm] best of 1 (Sky)\nFinal = [Semi, Sky] best of 1\n[Final, Lynx] best of 1\n"
+  with_file(text, () => {
     expect run_command(each("check p", "record p Aces Storm", "undo p Aces Storm"))
       == CommandResult {
         exit_code: 1,
@@ -841,8 +806,7 @@ test "a wrong title is reported before a wrong result that's above it" with scen
 
 test "undo won't reopen a series whose winner hosts the next" with scenarios {
   before = "Semi = [Knicks, Heat] best of 3 (Knicks, Knicks)\n[Semi, Celtics] best of 3 home (Knicks, 1-1-1)\n"
-  with_example(() => {
-    write_file("p", before)
+  with_file(before, () => {
     expect run_command("undo p Knicks Heat") == CommandResult {
       exit_code: 1,
       stderr: "bracket: taking back game 2 (Semi) would leave a mistake on line 2: "
