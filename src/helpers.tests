@@ -8,6 +8,13 @@ import ./words { Mistake }
 pub const example: [u8] = embed "../examples/playoffs.txt"
 pub const dated_example: [u8] = embed "../examples/dated.txt"
 
+// Two series are under way, and only one of them is at an elimination game.
+pub const midway = """
+  East = [[Celtics, bye], [Knicks, Heat] best of 3 (Heat, Knicks, Knicks)] best of 5 (1-2)
+  [East, [Suns, Lakers] best of 5 (Suns)] best of 7
+
+  """
+
 // Returns a file's first mistake as "column: message".
 pub fn mistake_in(text: Str) -> Text {
   _ = checking.load(text) catch e { return "{scan.position(text, e.at).column}: {e.message}" }
