@@ -38,6 +38,8 @@
 
 - Teams and series share one set of names, and each has one place in the bracket. Accents count,
   and names that only look alike, such as `Heat` with and without a zero-width space, are distinct.
+- `trail   blazers` is `Trail Blazers`, but `TrailBlazers` is another name. The Turkish `ı` and `İ`
+  don't match `I` and `i`.
 - A name can't hold a double quote or a control character. It needs quotes if it's `bye`, or looks
   like a score.
 - `on` and `home` begin dates and hosts only when a `(` comes next. Anywhere else they're names.
@@ -50,11 +52,12 @@
 ### Dates and hosts
 
 - `on ()` is allowed, and a `?` counts toward "more dates than games".
+- No time is set aside for games without a date, so allowed dates may still be too tight to play.
 - The date of a game that was never needed still has to follow its own series' earlier dates, and
   the series that lead to it. It just doesn't hold up a later round.
 - A time has two digits for its hour, from 00:00 to 23:59. There are no time zones.
 - Dates and runs aren't written in quotes. Runs, like scores, may have en dashes. Dates may not.
-- A host can be named before its opponent is known.
+- A host can be named before its opponent is known. Each run has at least one game.
 
 ### Answers
 
@@ -62,12 +65,19 @@
   first, then those in the titles, and then wrong dates, hosts or results. So the one that's shown
   may not be the first in the file.
 - Asking about an eliminated team isn't an error: the answer says how it went out.
-- The champions' schedule is `No games are scheduled.`
+- A team's possible opponents are listed by series, soonest first.
+- The schedule goes by day and time, with untimed games last in their day. Games at the same time go
+  down the bracket, and `--date` previews games in the same order.
+- A team's own schedule names only that team on its side. The champions' schedule is
+  `No games are scheduled.`
+- With `--date`, a scheduled game is listed as awaiting if it's undated, is on an earlier day, or is
+  on that day but can't be played until other results are in.
 - With `--date`, `--elimination` filters only the previews. A game whose preview is filtered out
   isn't moved to `Awaiting results or dates:`.
 
 ### Recording and taking back
 
+- A game's date doesn't matter to `record`, or to `tonight` without `--date`.
 - Without `--game`, recording the same result twice counts as two games, if the series has room.
 - If the `)` after a series' results begins its line, `record` puts the result on a new line above
   it. Otherwise it goes right after the last result.
