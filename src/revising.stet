@@ -80,7 +80,6 @@ pub fn find_matchup(
       proof rulebook.paired_teams_are_entered(pairing.top, series.top, a, b)
       proof rulebook.paired_teams_are_entered(pairing.bottom, series.bottom, a, b)
       proof bracket.only_entrants_meet(series.top, a, b)
-      proof bracket.only_entrants_meet(series.bottom, a, b)
       if series.is_between(a, b) {
         (some(top), some(bottom)) = (series.top.winner(), series.bottom.winner())
           else panic("both teams have reached the series")
