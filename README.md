@@ -144,20 +144,21 @@ Between its length and its results, a series may have dates, hosts or both, in t
 **These are proved** for every bracket, in any run that doesn't crash. The proofs begin once the
 file has been parsed, and end before an answer is put into words or written to disk.
 
-- A file is accepted exactly when its titles, dates, hosts and results are allowed. No result comes
-  too early or after its series is decided, and each is counted once.
+- A parsed file is accepted exactly when its titles, dates, hosts and results are allowed. No result
+  comes before both teams are known or after its series is decided, and each is counted once.
 - A team advances only by winning a majority of a series' scheduled games, or by a bye.
 - A team's possible opponents are exactly the other survivors, and two survivors have exactly one
   series in which they could meet. No two series on a team's way have the same title.
-- Tonight's games are the next game of each series under way. A game is an elimination game exactly
-  when losing it would put a team out.
-- The schedule has each dated game that can still be played and each of tonight's games, in order,
-  and no others. It lists exactly the teams that could play in each. A game is "if necessary"
-  exactly when its series could end first, and `--date` picks the right games.
+- Tonight's games are the next game of each series under way, and each winner goes on to the very
+  next series. A game is an elimination game exactly when losing it would put a team out.
+- The schedule has each dated game that can still be played and each of tonight's games, and no
+  others, in order of day and time. It lists exactly the teams that could play in each. A game is
+  "if necessary" exactly when its series could end first.
+- `--date` previews exactly those of tonight's games that are on that day.
 - However the playoffs go, no team has two games dated the same day. No answer depends on the clock.
 - In a valid file, `record` accepts exactly the next game of a series under way, and only inserts
   text. `undo` accepts exactly the two teams' last game, if it's written as a win for WINNER and the
-  rest of the file is valid without it. Both also hold the game to any `--game`.
+  rest of the file is valid without it. Any `--game` has to be that game's number.
 - No other command changes a file, and a refusal saves nothing. A save that reports success exits
   with 0 or 3.
 
@@ -165,17 +166,17 @@ file has been parsed, and end before an answer is put into words or written to d
 leaves the file as it was.
 
 - Before `record` or `undo` saves, it parses the new text. That has to be a valid file with the same
-  comments, which differs from the old one by just that game and its layout. It's proved that
+  comments and, layout aside, differ from the old one by just that game. It's proved that
   nothing is saved without this check, but the check itself is only tested.
 - No team is on both sides of a series, and no result could stand for both its teams.
 
-**All the rest is only tested,** largely on generated playoffs against a separate model. That
-includes:
+**These are only tested,** by examples and on generated playoffs against a separate model:
 
 - Parsing the file and the command line, refusing `#8 Heat`, and telling whether two spellings are
   the same name.
-- The wording of every answer, the drawing, the titles Final and Round N, which side hosts each
-  game, what a win would decide, and the note about a comment.
+- The wording of every answer, the drawing, the counts that `check` prints, the titles Final and
+  Round N, which side hosts each game, what a win would decide, and the note about a comment.
+- The order of games at the same time, and of the previews for `--date`.
 - The layout that `record` and `undo` leave, that they pass their own check, and that `undo`
   reverses `record`.
 - That a save reaches the disk whole, that none is lost when several people save at once, and the
