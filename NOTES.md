@@ -13,8 +13,8 @@
 9. The schedule has every dated game that can still be played, and no other dated game.
 10. A game is "if necessary" exactly when its series could end first.
 11. No answer depends on the clock.
-12. `record` adds one result, and `undo` takes one back. Both keep the file valid, and leave all else
-    that the researchers wrote as it was, including the other results, dates, hosts and comments.
+12. `record` adds one result, and `undo` takes one back. Both keep the file valid, and leave all
+    else that the researchers wrote as it was, including results, dates, hosts and comments.
 13. Valid dates, hosts and comments never get a `record` refused.
 14. After `record` and then `undo` of the same result, every command answers as it did before.
 15. A `record` or `undo` that exits with 1, as any refusal does, or with 2 hasn't changed the file.

@@ -22,11 +22,8 @@ pub fn record(text: Str, played: GameResult) -> Revision {
 
   // A result is taken exactly when it's the next game of a series under way.
   claim if checking.check(text) returns file
-      and report.two_teams_named(file.playoffs, played.winner, played.loser) returns (
-        winner,
-        loser,
-      ) {
-    succeeds == is_next_game(tonight.games(file.playoffs), winner, loser, played.number)
+      and report.two_teams_named(file.playoffs, played.winner, played.loser) returns (won, lost) {
+    succeeds == is_next_game(tonight.games(file.playoffs), won, lost, played.number)
   } else {
     fails
   }

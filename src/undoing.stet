@@ -34,13 +34,10 @@ spec fn is_last_game(final: Entry, winner: Str, loser: Str, number: Int?) -> Boo
 pub fn undo(text: Str, played: GameResult) -> Revision {
   // A game is taken back exactly when it's the two teams' last, and the rest is valid without it.
   claim if checking.check(text) returns file
-      and report.two_teams_named(file.playoffs, played.winner, played.loser) returns (
-        winner,
-        loser,
-      ) {
+      and report.two_teams_named(file.playoffs, played.winner, played.loser) returns (won, lost) {
     succeeds
-      == (is_last_game(file.final, winner, loser, played.number)
-        and is_valid(without_last_game(file.final, file.playoffs, winner, loser)))
+      == (is_last_game(file.final, won, lost, played.number)
+        and is_valid(without_last_game(file.final, file.playoffs, won, lost)))
   } else {
     fails
   }
